@@ -1,17 +1,22 @@
 // What a player can type.
-import ./wiring { Digit, Number }
+import ./wiring { Digit, Number, Path, Swap }
 
-pub type Command = trace(Number) | quit
+pub type Command = trace(Number) | swap(Swap) | quit
 
 pub table Mistake | advice: Str {
   unknown         | "That isn't a command."
   number          | "A number has three digits from 1 to 3, as in: trace 213"
+  contacts        | "Name two contacts of one switch, as in: swap 1 2, swap 21 23 or swap 211 213"
+  two_switches    | "Those are on different switches. Only the last digit can differ."
+  same_contact    | "That's the same contact twice."
 }
 
 pub fn parse(line: Str) -> Command fails Mistake {
   match line.lower_ascii().words().list() {
     ["trace", word] => :trace(parse_number(word) else fail Mistake.number)
     ["trace", ..] => fail Mistake.number
+    ["swap", one, other] => :swap(parse_swap(one, other))
+    ["swap", ..] => fail Mistake.contacts
     ["quit"] => :quit
     else => fail Mistake.unknown
   }
@@ -26,4 +31,21 @@ fn parse_digits(word: Str) -> List<Digit>? {
 fn parse_number(word: Str) -> Number? {
   [first, second, third] = try parse_digits(word) else return none
   Number { first, second, third }
+}
+
+fn parse_contact(word: Str) -> (Path, Digit)? {
+  match try parse_digits(word) {
+    [contact] => (Path.main, contact)
+    [first, contact] => (Path.district(first), contact)
+    [first, second, contact] => (Path.street(first, second), contact)
+    else => none
+  }
+}
+
+fn parse_swap(word: Str, other_word: Str) -> Swap fails Mistake {
+  (at, one) = parse_contact(word) else fail Mistake.contacts
+  (other_path, other) = parse_contact(other_word) else fail Mistake.contacts
+  if at != other_path { fail Mistake.two_switches }
+  if one == other { fail Mistake.same_contact }
+  Swap { at, one, other }
 }

@@ -20,6 +20,13 @@ test "a player traces a number, is forgiven a slip, and quits" {
   })
 }
 
+test "one player's swap redirects the numbers for everyone" {
+  with_server(() => {
+    expect send("ann", "swap 2 3") == "You cross 2 and 3.\n"
+    expect send("bob", "trace 213") == "213 goes through Hillside to 3 Orchard Rise.\n"
+  })
+}
+
 test "a shutdown doesn't wait for an idle player" {
   with_server(() => {
     _ = send("ann", "trace 213")

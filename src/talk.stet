@@ -23,6 +23,10 @@ pub fn handle_connection(edit connection: listener.Connection) {
         reply = shared_state.read(Shared, office => office.trace(number))
         connection.send("{reply}\n")
       }
+      :swap(swap) => {
+        reply = shared_state.change(Shared, (office, _) => office.swap(swap))
+        connection.send("{reply}\n")
+      }
       :quit => return connection.send("Good night.\n")
     }
   }
