@@ -1,7 +1,7 @@
 // What a player can type.
 import ./wiring { Digit, Number, Path, Swap }
 
-pub type Command = trace(Number) | swap(Swap) | quit
+pub type Command = board | trace(Number) | swap(Swap) | quit
 
 pub table Mistake | advice: Str {
   unknown         | "That isn't a command."
@@ -13,6 +13,7 @@ pub table Mistake | advice: Str {
 
 pub fn parse(line: Str) -> Command fails Mistake {
   match line.lower_ascii().words().list() {
+    ["board"] => :board
     ["trace", word] => :trace(parse_number(word) else fail Mistake.number)
     ["trace", ..] => fail Mistake.number
     ["swap", one, other] => :swap(parse_swap(one, other))

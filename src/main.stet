@@ -8,12 +8,13 @@ import ./talk
 
 data Options is cli.Cli {
   listen: net.Address,  // where players connect, as HOST:PORT
+  seed: u64?,           // picks the town, which is otherwise random
 }
 
 // The exit code is 2 for a bad option, and 1 for any other failure.
 fn main() {
-  Options { listen: address } = cli.read<Options>("wrong-number")
-  with Shared = office.new() {
+  Options { listen: address, seed } = cli.read<Options>("wrong-number")
+  with Shared = office.new(seed else Random.bytes(8).load_le64(0)) {
     has_listened = listener.serve(
       address.host,
       address.port,

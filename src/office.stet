@@ -1,20 +1,15 @@
 // The exchange office, which is the state that all connections share.
 import shared_state { SharedState }
-import ./streets
-import ./wiring { Number, Swap, Wiring }
+import ./town { Town }
+import ./wiring { Swap }
 
 pub shared port Shared = SharedState<Office>
 
-pub type Office { wiring: Wiring = Wiring.straight() }
+pub type Office { pub readonly town: Town }
 
-pub fn new() -> SharedState<Office> { shared_state.new(Office {}) }
-
-pub fn Office.trace(self, number: Number) -> Text {
-  line = @wiring.route(number)
-  "{number} goes through {streets.district_name(line.district)} to {streets.address(line)}."
-}
+pub fn new(seed: u64) -> SharedState<Office> { shared_state.new(Office { town: Town(seed) }) }
 
 pub fn Office.swap(edit self, swap: Swap) -> Text {
-  @wiring.swap(swap)
+  @town.swap(swap)
   "You cross {swap}."
 }

@@ -2,6 +2,7 @@
 import net
 import shared_state
 import server/listener
+import ./board
 import ./commands
 import ./office { Shared }
 
@@ -19,8 +20,9 @@ pub fn handle_connection(edit connection: listener.Connection) {
     }
 
     match command {
+      :board => connection.send("{shared_state.read(Shared, office => board.draw(office.town))}\n")
       :trace(number) => {
-        reply = shared_state.read(Shared, office => office.trace(number))
+        reply = shared_state.read(Shared, office => board.trace(office.town, number))
         connection.send("{reply}\n")
       }
       :swap(swap) => {

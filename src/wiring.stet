@@ -135,9 +135,10 @@ pub fn Wiring.swaps_to_send(self, number: Number, line: Line) -> [Swap; 3] {
 }
 
 // However tangled the wiring is, three swaps send any number to any telephone.
-pub fn three_swaps_are_enough(take wiring: Wiring, number: Number, line: Line) -> Bool {
+pub fn three_swaps_are_enough(tangled: Wiring, number: Number, line: Line) -> Bool {
   claim result
 
+  var wiring = tangled
   swaps = wiring.swaps_to_send(number, line)
   wiring.swap(swaps[0])
   wiring.swap(swaps[1])

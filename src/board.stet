@@ -1,0 +1,25 @@
+// Shows the wiring as it stands.
+import unicode
+import ./streets
+import ./town { Town }
+import ./wiring { Number }
+
+// Draws the switches as a tree, with a row for each street.
+pub fn draw(town: Town) -> Text {
+  var rows = List<List<Text>>()
+  for numbers in wiring.all_numbers.chunks(3) {
+    Number { first, second, .. } = numbers[0]
+    line = town.wiring.route(numbers[0])
+    district: Text = if second == 1 { "{first} {streets.district_name(line.district)}" } else { "" }
+    street = "{first}{second} {streets.street_name(line.district, line.street)}"
+    rows.push([district, street] + numbers.map(number => "{number} {town.reached_by(number)}"))
+  }
+
+  unicode.format_table(rows, []).trim_end()
+}
+
+pub fn trace(town: Town, number: Number) -> Text {
+  line = town.wiring.route(number)
+  district = streets.district_name(line.district)
+  "{number} goes through {district} to {streets.address(line)}: {town.reached_by(number).title()}."
+}
