@@ -39,7 +39,7 @@ pub type Subscriber = person(Person) | recording(Recording)
 pub const subscribers: List<Subscriber> = Person.all.map(person => Subscriber.person(person))
   + Recording.all.map(recording => Subscriber.recording(recording))
 
-fn capitalized(word: Str) -> Text { word[..1].upper_ascii() + word[1..] }
+pub fn capitalized(word: Str) -> Text { word[..1].upper_ascii() + word[1..] }
 
 pub Person is Shown {
   fn text(self) -> Text { capitalized(@name) }

@@ -1,5 +1,6 @@
 // These tests run the real main on a simulated network and clock.
-import server/scenarios { checkpoint, send_sigterm, write_bytes }
+import tasks
+import server/scenarios { checkpoint, close, send_sigterm, write_bytes }
 
 with scenarios
 
@@ -12,26 +13,72 @@ fn send(connection: Str, line: Str) -> Text {
   write_bytes(connection, "{line}\n", 1s).bytes().utf8_lossy()
 }
 
+fn receive(connection: Str) -> Text { write_bytes(connection, "", 100ms).bytes().utf8_lossy() }
+
+// The connection is named after its player.
+fn sign_in(name: Str) {
+  expect receive(name).contains("What's your name")
+  expect send(name, name).starts_with("Good evening")
+}
+
 test "a player traces a number, is forgiven a slip, and quits" {
   with_server(() => {
+    sign_in("ann")
     expect send("ann", "trace 213")
       == "213 goes through Old Town to 3 Market Row: Kit the chimney sweep.\n"
-    expect send("ann", "trase 213") == "That isn't a command.\n"
-    expect write_bytes("ann", "quit\r\n", 1s).is_closed()
+    expect send("ann", "\ntrase 213") == "That isn't a command.\n"
+
+    reply = write_bytes("ann", "quit\r\n", 1s)
+    expect reply.bytes() == "Good night, Operator Ann.\n" and reply.is_closed()
   })
 }
 
-test "one player's swap redirects the numbers for everyone" {
+test "one player's swap is announced, and redirects the numbers for everyone" {
   with_server(() => {
+    sign_in("ann")
+    sign_in("bob")
+    expect receive("ann") == "Operator Bob pulls up a stool.\n"
     expect send("ann", "swap 2 3") == "You cross 2 and 3.\n"
+    expect receive("bob") == "Operator Ann crosses 2 and 3.\n"
     expect send("bob", "trace 213")
       == "213 goes through Hillside to 3 Orchard Rise: Bram the baker.\n"
   })
 }
 
+test "a first line that isn't a name ends the connection, and nothing after it is run" {
+  with_server(() => {
+    _ = receive("stranger")
+    reply = write_bytes("stranger", "HELO example\nann\nswap 2 3\n", 1s)
+    expect reply.bytes().starts_with("A name is") and reply.is_closed()
+
+    sign_in("bob")
+    expect send("bob", "trace 213").contains("Kit")
+  })
+}
+
+test "of the players who ask for a name at once, one gets it" {
+  with_server(() => {
+    for at in 0..3 { _ = receive("client-{at}") }
+    replies = simulate(only: [], () => tasks.map_index(3, at => send("client-{at}", "ann")))
+    expect replies.count(reply => reply.starts_with("Good evening")) == 1
+    expect replies.count(reply => reply.contains("already on duty")) == 2
+  })
+}
+
+test "a dropped connection frees its name" {
+  with_server(() => {
+    sign_in("ann")
+    sign_in("bob")
+    expect send("bob", "who") == "On duty: Ann, Bob.\n"
+    close("ann")
+    expect receive("bob") == "Operator Ann goes home.\n"
+    sign_in("ann")
+  })
+}
+
 test "a shutdown doesn't wait for an idle player" {
   with_server(() => {
-    _ = send("ann", "trace 213")
+    sign_in("ann")
     since = checkpoint()
     send_sigterm()
     expect since.exit_codes() == [0]

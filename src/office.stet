@@ -1,15 +1,49 @@
-// The exchange office, which is the state that all connections share.
-import shared_state { SharedState }
+// The exchange office, which is the state that all connections share. It carries out the players'
+// commands, and decides who is told what.
+import shared_state { SharedState, Tx, Visitor }
+import ./board
+import ./commands { Command }
+import ./operators { Name, Operators }
 import ./town { Town }
 import ./wiring { Swap }
 
 pub shared port Shared = SharedState<Office>
 
-pub type Office { pub readonly town: Town }
+pub type Office { town: Town, pub operators: Operators = Operators() }
 
-pub fn new(seed: u64) -> SharedState<Office> { shared_state.new(Office { town: Town(seed) }) }
+fn Office.visit_tables(edit self, edit visitor: Visitor) { @operators.visit_tables(edit visitor) }
 
-pub fn Office.swap(edit self, swap: Swap) -> Text {
+pub fn new(seed: u64) -> SharedState<Office> {
+  shared_state.new(Office { town: Town(seed) }, Office.visit_tables)
+}
+
+// Returns false if the name is in use.
+pub fn Office.join(edit self, edit tx: Tx, name: Name) -> Bool {
+  if not @operators.add(name) { return false }
+  @operators.tell_others(edit tx, name, "Operator {name} pulls up a stool.")
+  @operators.reply(name, "Good evening, Operator {name}.")
+  true
+}
+
+pub fn Office.leave(edit self, edit tx: Tx, name: Name) {
+  @operators.remove(name)
+  @operators.tell_others(edit tx, name, "Operator {name} goes home.")
+}
+
+pub fn Office.run(edit self, edit tx: Tx, name: Name, command: Command) {
+  reply: Text = match command {
+    :board => board.draw(@town)
+    :trace(number) => board.trace(@town, number)
+    :swap(swap) => @swap(edit tx, name, swap)
+    :who => "On duty: {@operators.names().sorted().join(", ")}."
+    :quit => "Good night, Operator {name}."
+  }
+
+  @operators.reply(name, reply)
+}
+
+fn Office.swap(edit self, edit tx: Tx, name: Name, swap: Swap) -> Text {
   @town.swap(swap)
+  @operators.tell_others(edit tx, name, "Operator {name} crosses {swap}.")
   "You cross {swap}."
 }

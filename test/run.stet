@@ -13,8 +13,10 @@ fn main() {
   if Exec.stream(server, :output)?.next() is none { panic("the server didn't start") }
 
   client = net.connect("127.0.0.1", port)
-  client.add("trace 213\n".bytes)
-  if not (client.next() else []).contains("Market Row") { panic("213 wasn't traced") }
+  client.add("ann\ntrace 213\nquit\n".bytes)
+  var heard = List<u8>()
+  while client.next() is some(bytes) { heard.extend(bytes) }
+  if not heard.contains("Market Row") { panic("213 wasn't traced") }
 
   // On Windows, :term is a kill.
   stopped = exec.stop(server, :term, 10s)

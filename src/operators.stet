@@ -1,0 +1,71 @@
+// The players who are connected, and what each has yet to be sent.
+import shared_state { Table, Tx, Visitor }
+import tasks
+import ./cast
+
+pub const max_name_size = 16
+const max_outbox_size = 32 << 10
+const output_added = tasks.Notify.new()
+const missed_notice = "(You fell behind, and missed some of what happened.)\n"
+
+// Other players see a name, so it has nothing that could pass for a message or move a cursor.
+pub type Name = Text where is_name(it)
+
+fn is_name(text: Str) -> Bool {
+  1 <= text.size <= max_name_size and text.bytes.all(byte => byte.is_letter() or byte.is_digit())
+}
+
+// "ann" and "ANN" are both Ann.
+pub fn parse_name(line: Str) -> Name? {
+  typed = try Name.of(line.trim())
+  Name.of(cast.capitalized(typed.lower_ascii()))
+}
+
+// This is woken when there's something to send to that operator.
+pub fn bell_of(name: Name) -> tasks.Notify { output_added.derive_from_text(name) }
+
+type Operator { outbox: Text = "" }
+
+pub type Operators { by_name: Table<Name, Operator> = Table() }
+
+pub fn Operators.new() -> Operators { Operators {} }
+
+pub fn Operators.visit_tables(edit self, edit visitor: Visitor) { @by_name.visit(edit visitor) }
+
+pub fn Operators.names(self) -> List<Name> { @by_name.keys() }
+
+// Returns false if the name is in use.
+pub fn Operators.add(edit self, name: Name) -> Bool {
+  if @by_name.has(name) { return false }
+  @by_name.put(name, Operator {})
+  true
+}
+
+pub fn Operators.remove(edit self, name: Name) { @by_name.remove(name) }
+
+// A reply is never dropped. It needs no limit, as the outbox is emptied before each command.
+pub fn Operators.reply(edit self, name: Name, text: Str) {
+  @by_name.at_to_edit(name).outbox.add("{text}\n")
+}
+
+// News is dropped for an operator who is far behind. Disconnecting them would let one player throw
+// the others out with a flood of swaps.
+pub fn Operators.tell(edit self, edit tx: Tx, name: Name, news: Str) {
+  if @by_name.at(name).outbox.size >= max_outbox_size { return }
+  edit outbox = @by_name.at_to_edit(name).outbox
+  outbox.add("{news}\n")
+  if outbox.size >= max_outbox_size { outbox.add(missed_notice) }
+  tx.wake_all(bell_of(name))
+}
+
+pub fn Operators.tell_others(edit self, edit tx: Tx, except: Name, news: Str) {
+  for name in @names() {
+    if name != except { @tell(edit tx, name, news) }
+  }
+}
+
+pub fn Operators.has_output(self, name: Name) -> Bool { not @by_name.at(name).outbox.is_empty() }
+
+pub fn Operators.take_output(edit self, name: Name) -> Text {
+  replace(edit @by_name.at_to_edit(name).outbox, "")
+}
