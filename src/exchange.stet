@@ -1,0 +1,131 @@
+// The calls that are passing through the exchange. It knows lines and numbers, but not people.
+must not panic
+
+import ./wiring { Branch, Line, Number, Swap, Wiring }
+
+// A conversation is four remarks long, with one at each step.
+pub const last_remark = 3
+pub type Remark = Int where 0 <= it <= last_remark
+
+pub type Stage =
+  | lifted
+  | in_district(district: Branch)
+  | in_street(district: Branch, street: Branch)
+  | talking(callee: Line, remark: Remark)
+  | busy(callee: Line)
+
+// A call has its own copy of the wiring, so a swap between two of its digits can't affect it.
+pub type Call {
+  pub readonly caller: Line,
+  pub readonly number: Number,
+  pub readonly wiring: Wiring,
+  pub readonly stage: Stage = :lifted,
+}
+  claim is_on_the_way(@stage, @wiring.route(@number))
+  // A line can't be both ends of a call.
+  claim if @stage is :talking(callee, _) { callee != @caller }
+
+spec fn is_on_the_way(stage: Stage, to: Line) -> Bool {
+  match stage {
+    :lifted => true
+    :in_district(district) => district == to.district
+    :in_street(district, street) => district == to.district and street == to.street
+    :talking(callee, _) | :busy(callee) => callee == to
+  }
+}
+
+// The caller's line is held from the moment that the receiver is lifted.
+pub fn Call.holds(self, line: Line) -> Bool {
+  claim if line == @caller { result }
+  claim if @stage is :talking(callee, _) and line == callee { result }
+
+  line == @caller or (@stage is :talking(callee, _) and line == callee)
+}
+
+pub fn Call.is_over(self) -> Bool {
+  @stage is :busy(_) or (@stage is :talking(_, remark) and remark == last_remark)
+}
+
+// Returns the call one digit or one remark later. `calls` is every call, including this one.
+fn Call.advanced(self, calls: [Call]) -> Call {
+  proved require calls.has(self)
+
+  // The third digit gets through exactly when the line is free.
+  claim if @stage is :in_street(_, _) {
+    (result.stage is :talking(_, 0)) == not calls.any(call => call.holds(@wiring.route(@number)))
+  }
+
+  stage: Stage = match @stage {
+    :lifted => :in_district(@wiring.district_for(@number.first))
+    :in_district(district) => :in_street(district, @wiring.street_for(district, @number.second))
+    :in_street(district, street) => {
+      callee = Line { district, street, house: @wiring.house_for(district, street, @number.third) }
+      if calls.any(call => call.holds(callee)) { :busy(callee) } else { :talking(callee, 0) }
+    }
+    :talking(callee, remark) if remark < last_remark => :talking(callee, remark + 1)
+    :talking(_, _) | :busy(_) => @stage
+  }
+
+  Call { ..self, stage }
+}
+
+spec fn is_same_call(call: Call, earlier: Call) -> Bool {
+  call.caller == earlier.caller and call.number == earlier.number and call.wiring == earlier.wiring
+}
+
+pub type Exchange {
+  pub readonly wiring: Wiring = Wiring.straight(),
+  pub readonly calls: List<Call> = [],  // oldest first
+}
+  // No line carries two calls at once.
+  claim every line: Line { @calls.count(call => call.holds(line)) <= 1 }
+
+pub fn Exchange.new() -> Exchange { Exchange {} }
+
+pub fn Exchange.call_on(self, line: Line) -> Call? { @calls.first_where(call => call.holds(line)) }
+
+// Returns none if the caller's line is in use.
+pub fn Exchange.dial(edit self, caller: Line, number: Number) -> Call? {
+  claim (result is none) == (old @calls).any(call => call.holds(caller))
+  claim if result is some(call) {
+    call.caller == caller and call.number == number and call.wiring == old @wiring
+  }
+
+  claim @calls == if result is some(call) { old @calls + [call] } else { old @calls }
+  claim @wiring == old @wiring
+
+  if @calls.any(call => call.holds(caller)) { return none }
+  call = Call { caller, number, wiring: @wiring }
+  @calls.push(call)
+  call
+}
+
+pub fn Exchange.swap(edit self, swap: Swap) {
+  claim @calls == old @calls
+  claim every number: Number {
+    @wiring.route(number) == (old @wiring).route(wiring.counterpart(number, swap))
+  }
+
+  @wiring.swap(swap)
+}
+
+// Moves every call on, and returns them all, including those that have just ended. If two reach a
+// free line at the same step, the older one gets it.
+pub fn Exchange.step(edit self) -> List<Call> {
+  claim result.size == old @calls.size
+  claim every at in 0..result.size { is_same_call(result[at], (old @calls)[at]) }
+  claim @calls == result.filter(call => not call.is_over())
+  claim @wiring == old @wiring
+
+  for at in 0..@calls.size {
+    invariant @calls.size == old @calls.size and @wiring == old @wiring
+    invariant every other in 0..@calls.size { is_same_call(@calls[other], (old @calls)[other]) }
+    invariant every line: Line { @calls.count(call => call.holds(line)) <= 1 }
+
+    @calls[at] = @calls[at].advanced(@calls)
+  }
+
+  calls = copy @calls
+  @calls = calls.filter(call => not call.is_over())
+  calls
+}
