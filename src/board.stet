@@ -1,7 +1,7 @@
-// Shows the wiring as it stands.
+// The switchboard, which shows the wiring as it stands and the calls that go through it.
 import unicode
 import ./streets
-import ./town { Town }
+import ./town { Scene, Town }
 import ./wiring { Number }
 
 // Draws the switches as a tree, with a row for each street.
@@ -9,7 +9,7 @@ pub fn draw(town: Town) -> Text {
   var rows = List<List<Text>>()
   for numbers in wiring.all_numbers.chunks(3) {
     Number { first, second, .. } = numbers[0]
-    line = town.wiring.route(numbers[0])
+    line = town.exchange.wiring.route(numbers[0])
     district: Text = if second == 1 { "{first} {streets.district_name(line.district)}" } else { "" }
     street = "{first}{second} {streets.street_name(line.district, line.street)}"
     rows.push([district, street] + numbers.map(number => "{number} {town.reached_by(number)}"))
@@ -19,7 +19,17 @@ pub fn draw(town: Town) -> Text {
 }
 
 pub fn trace(town: Town, number: Number) -> Text {
-  line = town.wiring.route(number)
+  line = town.exchange.wiring.route(number)
   district = streets.district_name(line.district)
   "{number} goes through {district} to {streets.address(line)}: {town.reached_by(number).title()}."
+}
+
+// A lamp lights once for each call, when its last digit has been routed.
+pub fn lamp(scene: Scene) -> Text? {
+  dialing = "* {scene.caller.title()} dials {scene.number}"
+  match scene.stage {
+    :talking(_, 0) => "{dialing} and gets {scene.answerer.title()}."
+    :busy(_) => "{dialing} and gets the busy tone."
+    :lifted | :in_district(_) | :in_street(_, _) | :talking(_, _) => none
+  }
 }

@@ -39,6 +39,34 @@ pub type Subscriber = person(Person) | recording(Recording)
 pub const subscribers: List<Subscriber> = Person.all.map(person => Subscriber.person(person))
   + Recording.all.map(recording => Subscriber.recording(recording))
 
+// Who each person rings about their trouble, until somebody else answers.
+pub table usually_rings(person: Person) -> Subscriber {
+  :amos   => :recording(:trains)
+  :bram   => :recording(:weather)
+  :cleo   => :person(:lionel)
+  :dot    => :person(:cleo)
+  :ezra   => :person(:una)
+  :felix  => :person(:hugo)
+  :greta  => :person(:mabel)
+  :hugo   => :person(:otto)
+  :ida    => :person(:ned)
+  :jasper => :person(:silas)
+  :kit    => :person(:rosa)
+  :lionel => :person(:greta)
+  :mabel  => :person(:pearl)
+  :ned    => :person(:jasper)
+  :nell   => :person(:bram)
+  :odile  => :person(:kit)
+  :otto   => :person(:wilf)
+  :pearl  => :person(:ezra)
+  :rosa   => :person(:ida)
+  :silas  => :person(:felix)
+  :tilly  => :person(:vera)
+  :una    => :recording(:clock)
+  :vera   => :person(:tilly)
+  :wilf   => :person(:dot)
+}
+
 pub fn capitalized(word: Str) -> Text { word[..1].upper_ascii() + word[1..] }
 
 pub Person is Shown {

@@ -1,7 +1,7 @@
 // What a player can type.
 import ./wiring { Digit, Number, Path, Swap }
 
-pub type Command = board | trace(Number) | swap(Swap) | who | quit
+pub type Command = board | trace(Number) | swap(Swap) | quiet | who | quit
 
 pub table Mistake | advice: Str {
   unknown         | "That isn't a command."
@@ -18,6 +18,7 @@ pub fn parse(line: Str) -> Command fails Mistake {
     ["trace", ..] => fail Mistake.number
     ["swap", one, other] => :swap(parse_swap(one, other))
     ["swap", ..] => fail Mistake.contacts
+    ["quiet"] => :quiet
     ["who"] => :who
     ["quit"] => :quit
     else => fail Mistake.unknown

@@ -1,6 +1,6 @@
 // These tests run the real main on a simulated network and clock.
 import tasks
-import server/scenarios { checkpoint, close, send_sigterm, write_bytes }
+import server/scenarios { checkpoint, close, send_sigterm, wait, write_bytes }
 
 with scenarios
 
@@ -73,6 +73,27 @@ test "a dropped connection frees its name" {
     close("ann")
     expect receive("bob") == "Operator Ann goes home.\n"
     sign_in("ann")
+  })
+}
+
+test "lamps show the town's calls, except to a player who asks for quiet" {
+  with_server(() => {
+    wait(10m)  // The town doesn't start without an operator.
+    sign_in("ann")
+    sign_in("bob")
+    expect send("bob", "quiet") == "Your lamps are off.\n"
+    wait(15s)
+    expect receive("ann") == """
+      Operator Bob pulls up a stool.
+      * Jasper the tailor dials 221 and gets Silas the undertaker.
+      * Tilly the teacher dials 311 and gets Vera the vet.
+
+      """
+    expect receive("bob") == ""
+
+    wait(3m)
+    expect receive("ann").contains("* Bram the baker dials 231 and gets the weather line.\n")
+    expect receive("bob") == "Night 2 falls on Muddlecombe.\n"
   })
 }
 

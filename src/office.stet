@@ -4,7 +4,7 @@ import shared_state { SharedState, Tx, Visitor }
 import ./board
 import ./commands { Command }
 import ./operators { Name, Operators }
-import ./town { Town }
+import ./town { Scene, Town }
 import ./wiring { Swap }
 
 pub shared port Shared = SharedState<Office>
@@ -35,6 +35,11 @@ pub fn Office.run(edit self, edit tx: Tx, name: Name, command: Command) {
     :board => board.draw(@town)
     :trace(number) => board.trace(@town, number)
     :swap(swap) => @swap(edit tx, name, swap)
+    :quiet => if @operators.toggle_quiet(name) {
+      "Your lamps are off."
+    } else {
+      "Your lamps are on."
+    }
     :who => "On duty: {@operators.names().sorted().join(", ")}."
     :quit => "Good night, Operator {name}."
   }
@@ -46,4 +51,20 @@ fn Office.swap(edit self, edit tx: Tx, name: Name, swap: Swap) -> Text {
   @town.swap(swap)
   @operators.tell_others(edit tx, name, "Operator {name} crosses {swap}.")
   "You cross {swap}."
+}
+
+// The town stands still while nobody is on duty, so that nobody misses anything.
+pub fn Office.tick(edit self, edit tx: Tx) {
+  if @operators.is_empty() { return }
+  for event in @town.tick() {
+    match event {
+      :call(scene) => @show_call(edit tx, scene)
+      :morning => @operators.tell_all(edit tx, "Night {@town.night} falls on Muddlecombe.")
+    }
+  }
+}
+
+fn Office.show_call(edit self, edit tx: Tx, scene: Scene) {
+  lamp = board.lamp(scene) else return
+  for name in @operators.watching_lamps() { @operators.tell(edit tx, name, lamp) }
 }

@@ -24,7 +24,7 @@ pub fn parse_name(line: Str) -> Name? {
 // This is woken when there's something to send to that operator.
 pub fn bell_of(name: Name) -> tasks.Notify { output_added.derive_from_text(name) }
 
-type Operator { outbox: Text = "" }
+type Operator { outbox: Text = "", is_quiet: Bool = false }
 
 pub type Operators { by_name: Table<Name, Operator> = Table() }
 
@@ -43,6 +43,19 @@ pub fn Operators.add(edit self, name: Name) -> Bool {
 
 pub fn Operators.remove(edit self, name: Name) { @by_name.remove(name) }
 
+pub fn Operators.is_empty(self) -> Bool { @by_name.is_empty() }
+
+// Returns whether the operator's lamps are now off.
+pub fn Operators.toggle_quiet(edit self, name: Name) -> Bool {
+  edit operator = @by_name.at_to_edit(name)
+  operator.is_quiet = not operator.is_quiet
+  operator.is_quiet
+}
+
+pub fn Operators.watching_lamps(self) -> List<Name> {
+  @by_name.keys_where((_, operator) => not operator.is_quiet)
+}
+
 // A reply is never dropped. It needs no limit, as the outbox is emptied before each command.
 pub fn Operators.reply(edit self, name: Name, text: Str) {
   @by_name.at_to_edit(name).outbox.add("{text}\n")
@@ -56,6 +69,10 @@ pub fn Operators.tell(edit self, edit tx: Tx, name: Name, news: Str) {
   outbox.add("{news}\n")
   if outbox.size >= max_outbox_size { outbox.add(missed_notice) }
   tx.wake_all(bell_of(name))
+}
+
+pub fn Operators.tell_all(edit self, edit tx: Tx, news: Str) {
+  for name in @names() { @tell(edit tx, name, news) }
 }
 
 pub fn Operators.tell_others(edit self, edit tx: Tx, except: Name, news: Str) {
