@@ -1,30 +1,56 @@
 // Everyone in Muddlecombe who has a telephone.
 
-pub table Person | trade: Str {
-  amos           | "ferryman"
-  bram           | "baker"
-  cleo           | "dentist"
-  dot            | "bank manager"
-  ezra           | "vicar"
-  felix          | "barber"
-  greta          | "blacksmith"
-  hugo           | "mayor"
-  ida            | "librarian"
-  jasper         | "tailor"
-  kit            | "chimney sweep"
-  lionel         | "butcher"
-  mabel          | "postmistress"
-  ned            | "constable"
-  nell           | "beekeeper"
-  odile          | "lighthouse keeper"
-  otto           | "plumber"
-  pearl          | "innkeeper"
-  rosa           | "florist"
-  silas          | "undertaker"
-  tilly          | "teacher"
-  una            | "doctor"
-  vera           | "vet"
-  wilf           | "fire chief"
+pub type Help =
+  | arithmetic
+  | chess
+  | clockwork
+  | company
+  | dance_lessons
+  | duet
+  | flowers
+  | grazing
+  | head_for_heights
+  | hush
+  | jokes
+  | metal_detector
+  | mouser
+  | piano_tuning
+  | poetry
+  | portuguese
+  | quiet_pipes
+  | recipes
+  | safecracking
+  | sleep
+  | spare_hive
+  | speech_lessons
+  | stain_removal
+  | swimming_lessons
+
+pub table Person | trade: Str          | needs: Help       | offers: Help {
+  amos           | "ferryman"          | :swimming_lessons | :portuguese
+  bram           | "baker"             | :company          | :mouser
+  cleo           | "dentist"           | :jokes            | :piano_tuning
+  dot            | "bank manager"      | :safecracking     | :metal_detector
+  ezra           | "vicar"             | :spare_hive       | :safecracking
+  felix          | "barber"            | :chess            | :clockwork
+  greta          | "blacksmith"        | :poetry           | :chess
+  hugo           | "mayor"             | :speech_lessons   | :sleep
+  ida            | "librarian"         | :mouser           | :hush
+  jasper         | "tailor"            | :metal_detector   | :stain_removal
+  kit            | "chimney sweep"     | :stain_removal    | :head_for_heights
+  lionel         | "butcher"           | :duet             | :dance_lessons
+  mabel          | "postmistress"      | :portuguese       | :recipes
+  ned            | "constable"         | :dance_lessons    | :poetry
+  nell           | "beekeeper"         | :flowers          | :spare_hive
+  odile          | "lighthouse keeper" | :clockwork        | :company
+  otto           | "plumber"           | :recipes          | :quiet_pipes
+  pearl          | "innkeeper"         | :quiet_pipes      | :jokes
+  rosa           | "florist"           | :arithmetic       | :flowers
+  silas          | "undertaker"        | :grazing          | :speech_lessons
+  tilly          | "teacher"           | :piano_tuning     | :arithmetic
+  una            | "doctor"            | :sleep            | :swimming_lessons
+  vera           | "vet"               | :hush             | :grazing
+  wilf           | "fire chief"        | :head_for_heights | :duet
 }
 
 // A recording answers calls, but makes none.

@@ -1,0 +1,12 @@
+test "somebody else offers what each person needs" {
+  needer = each(Person.all)
+  expect Person.all.any(helper => helper != needer and helper.offers == needer.needs)
+}
+
+test "nobody's usual number is any use to either of them" {
+  caller = each(Person.all)
+  if usually_rings(caller) is :person(answerer) {
+    expect answerer != caller
+    expect answerer.offers != caller.needs and caller.offers != answerer.needs
+  }
+}
