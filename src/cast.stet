@@ -118,3 +118,7 @@ pub fn Subscriber.title(self) -> Text {
     :recording(recording) => recording.title
   }
 }
+
+pub fn find(name: Str) -> Subscriber? {
+  subscribers.first_where(subscriber => "{subscriber}".equals_no_case_ascii(name))
+}

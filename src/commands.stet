@@ -1,10 +1,12 @@
 // What a player can type.
+import ./cast { Subscriber }
 import ./wiring { Digit, Number, Path, Swap }
 
-pub type Command = board | trace(Number) | swap(Swap) | quiet | who | quit
+pub type Command = listen(Subscriber) | board | trace(Number) | swap(Swap) | quiet | who | quit
 
 pub table Mistake | advice: Str {
   unknown         | "That isn't a command."
+  name            | "Listen to whom? Give a name from the board, as in: listen bram"
   number          | "A number has three digits from 1 to 3, as in: trace 213"
   contacts        | "Name two contacts of one switch, as in: swap 1 2, swap 21 23 or swap 211 213"
   two_switches    | "Those are on different switches. Only the last digit can differ."
@@ -13,6 +15,8 @@ pub table Mistake | advice: Str {
 
 pub fn parse(line: Str) -> Command fails Mistake {
   match line.lower_ascii().words().list() {
+    ["listen", name] => :listen(cast.find(name) else fail Mistake.name)
+    ["listen", ..] => fail Mistake.name
     ["board"] => :board
     ["trace", word] => :trace(parse_number(word) else fail Mistake.number)
     ["trace", ..] => fail Mistake.number

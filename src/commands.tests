@@ -1,4 +1,7 @@
 expect parse("  TRACE  213 ") == :trace(Number { first: 2, second: 1, third: 3 })
+expect parse("listen Bram") == :listen(:person(:bram))
+expect parse("listen weather") == :listen(:recording(:weather))
+expect parse(each("listen", "listen zed", "listen bram odile")) fails :name
 expect parse("juggle") fails :unknown
 
 test "a number has three digits from 1 to 3" {

@@ -14,6 +14,10 @@ pub type Stage =
   | talking(callee: Line, remark: Remark)
   | busy(callee: Line)
 
+pub fn Stage.is_last(self) -> Bool {
+  self is :busy(_) or (self is :talking(_, remark) and remark == last_remark)
+}
+
 // A call has its own copy of the wiring, so a swap between two of its digits can't affect it.
 pub type Call {
   pub readonly caller: Line,
@@ -40,10 +44,6 @@ pub fn Call.holds(self, line: Line) -> Bool {
   claim if @stage is :talking(callee, _) and line == callee { result }
 
   line == @caller or (@stage is :talking(callee, _) and line == callee)
-}
-
-pub fn Call.is_over(self) -> Bool {
-  @stage is :busy(_) or (@stage is :talking(_, remark) and remark == last_remark)
 }
 
 // Returns the call one digit or one remark later. `calls` is every call, including this one.
@@ -114,7 +114,7 @@ pub fn Exchange.swap(edit self, swap: Swap) {
 pub fn Exchange.step(edit self) -> List<Call> {
   claim result.size == old @calls.size
   claim every at in 0..result.size { is_same_call(result[at], (old @calls)[at]) }
-  claim @calls == result.filter(call => not call.is_over())
+  claim @calls == result.filter(call => not call.stage.is_last())
   claim @wiring == old @wiring
 
   for at in 0..@calls.size {
@@ -126,6 +126,6 @@ pub fn Exchange.step(edit self) -> List<Call> {
   }
 
   calls = copy @calls
-  @calls = calls.filter(call => not call.is_over())
+  @calls = calls.filter(call => not call.stage.is_last())
   calls
 }

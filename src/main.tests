@@ -1,6 +1,6 @@
 // These tests run the real main on a simulated network and clock.
 import tasks
-import server/scenarios { checkpoint, close, send_sigterm, wait, write_bytes }
+import server/scenarios { checkpoint, close, send_sigterm, wait, write_bytes, write_bytes_until }
 
 with scenarios
 
@@ -19,6 +19,15 @@ fn receive(connection: Str) -> Text { write_bytes(connection, "", 100ms).bytes()
 fn sign_in(name: Str) {
   expect receive(name).contains("What's your name")
   expect send(name, name).starts_with("Good evening")
+}
+
+// Returns all that the player hears until the call ends.
+fn hear_out(name: Str, typed: Str) -> Text {
+  reply = write_bytes_until(name, typed, 30s, heard => {
+    heard.bytes().contains("(click)") or heard.bytes().contains("... busy")
+  })
+
+  reply.bytes().utf8_lossy()
 }
 
 test "a player traces a number, is forgiven a slip, and quits" {
@@ -94,6 +103,43 @@ test "lamps show the town's calls, except to a player who asks for quiet" {
     wait(3m)
     expect receive("ann").contains("* Bram the baker dials 231 and gets the weather line.\n")
     expect receive("bob") == "Night 2 falls on Muddlecombe.\n"
+  })
+}
+
+test "a listener hears a call from the first digit, even if they plug in late" {
+  with_server(() => {
+    sign_in("ann")
+    sign_in("bob")
+    _ = receive("ann")
+    expect send("bob", "quiet") == "Your lamps are off.\n"
+    opening = send("ann", "listen ida")
+    wait(6s)
+
+    heard = hear_out("bob", "listen ned\n")
+    expect heard == """
+      Ida the librarian lifts the receiver and dials 332.
+        3 ... Hillside
+        3 ... Badger End
+        2 ... ringing Ned the constable
+        Ned:     Police. Hello, hello, hello.
+        Ida:     Something small is eating the books. It's got through Dickens, and
+                 begun Eliot.
+        Ned:     I can't arrest them, Ida. The handcuffs slide right off. I'd take a
+                 note, but my notebook's full of sonnets. It's a quiet beat.
+        Ida:     Well, thank you for listening. Good night.
+        (click)
+
+      """
+    expect opening + receive("ann") == heard
+  })
+}
+
+test "a call that's being dialed ignores a swap, and the next call follows it" {
+  with_server(() => {
+    sign_in("ann")
+    heard = hear_out("ann", "listen bram\nswap 231 233\n")
+    expect heard.contains("You cross 231 and 233.") and heard.contains("ringing the weather line")
+    expect hear_out("ann", "listen bram\n").contains("Oh! I wanted the weather line.")
   })
 }
 

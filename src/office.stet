@@ -2,8 +2,10 @@
 // commands, and decides who is told what.
 import shared_state { SharedState, Tx, Visitor }
 import ./board
+import ./cast { Subscriber }
 import ./commands { Command }
 import ./operators { Name, Operators }
+import ./script
 import ./town { Scene, Town }
 import ./wiring { Swap }
 
@@ -32,6 +34,7 @@ pub fn Office.leave(edit self, edit tx: Tx, name: Name) {
 
 pub fn Office.run(edit self, edit tx: Tx, name: Name, command: Command) {
   reply: Text = match command {
+    :listen(subscriber) => @listen(name, subscriber)
     :board => board.draw(@town)
     :trace(number) => board.trace(@town, number)
     :swap(swap) => @swap(edit tx, name, swap)
@@ -45,6 +48,13 @@ pub fn Office.run(edit self, edit tx: Tx, name: Name, command: Command) {
   }
 
   @operators.reply(name, reply)
+}
+
+fn Office.listen(edit self, name: Name, subscriber: Subscriber) -> Text {
+  scene = @town.plug_in(subscriber)
+    else return "Nobody is on to {subscriber.title()}, and a recording makes no calls."
+  @operators.plug_in(name, scene.caller)
+  script.so_far(scene).map(passage => passage.text).join("\n")
 }
 
 fn Office.swap(edit self, edit tx: Tx, name: Name, swap: Swap) -> Text {
@@ -65,6 +75,13 @@ pub fn Office.tick(edit self, edit tx: Tx) {
 }
 
 fn Office.show_call(edit self, edit tx: Tx, scene: Scene) {
-  lamp = board.lamp(scene) else return
-  for name in @operators.watching_lamps() { @operators.tell(edit tx, name, lamp) }
+  if board.lamp(scene) is some(lamp) {
+    for name in @operators.watching_lamps() { @operators.tell(edit tx, name, lamp) }
+  }
+
+  passage = script.latest(scene)
+  for name in @operators.listening_to(scene.caller) {
+    @operators.tell(edit tx, name, passage.text)
+    if scene.stage.is_last() { @operators.unplug(name) }
+  }
 }

@@ -1,7 +1,7 @@
 // The players who are connected, and what each has yet to be sent.
 import shared_state { Table, Tx, Visitor }
 import tasks
-import ./cast
+import ./cast { Person }
 
 pub const max_name_size = 16
 const max_outbox_size = 32 << 10
@@ -24,7 +24,11 @@ pub fn parse_name(line: Str) -> Name? {
 // This is woken when there's something to send to that operator.
 pub fn bell_of(name: Name) -> tasks.Notify { output_added.derive_from_text(name) }
 
-type Operator { outbox: Text = "", is_quiet: Bool = false }
+type Operator {
+  outbox: Text = "",
+  is_quiet: Bool = false,
+  listening_to: Person? = none,  // the caller
+}
 
 pub type Operators { by_name: Table<Name, Operator> = Table() }
 
@@ -52,9 +56,20 @@ pub fn Operators.toggle_quiet(edit self, name: Name) -> Bool {
   operator.is_quiet
 }
 
+// Lamps would interrupt a conversation, so someone who is listening isn't shown them.
 pub fn Operators.watching_lamps(self) -> List<Name> {
-  @by_name.keys_where((_, operator) => not operator.is_quiet)
+  @by_name.keys_where((_, operator) => not operator.is_quiet and operator.listening_to is none)
 }
+
+pub fn Operators.listening_to(self, caller: Person) -> List<Name> {
+  @by_name.keys_where((_, operator) => operator.listening_to == caller)
+}
+
+pub fn Operators.plug_in(edit self, name: Name, caller: Person) {
+  @by_name.at_to_edit(name).listening_to = caller
+}
+
+pub fn Operators.unplug(edit self, name: Name) { @by_name.at_to_edit(name).listening_to = none }
 
 // A reply is never dropped. It needs no limit, as the outbox is emptied before each command.
 pub fn Operators.reply(edit self, name: Name, text: Str) {

@@ -76,8 +76,16 @@ pub fn Town.tick(edit self) -> List<Event> {
   events
 }
 
-pub fn Town.call_with(self, subscriber: Subscriber) -> Scene? {
+fn Town.call_with(self, subscriber: Subscriber) -> Scene? {
   @scene_of(try @exchange.call_on(@homes.line_of(subscriber)))
+}
+
+// Returns the call that's on a subscriber's line. If there's none, the click of the operator's plug
+// reminds a person to make theirs, so that players needn't wait for it.
+pub fn Town.plug_in(edit self, subscriber: Subscriber) -> Scene? {
+  if @call_with(subscriber) is some(scene) { return scene }
+  :person(caller) = subscriber else return none
+  @start_call(caller)
 }
 
 // The caller's line has to be free.
