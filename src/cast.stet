@@ -93,7 +93,10 @@ pub table usually_rings(person: Person) -> Subscriber {
   :wilf   => :person(:dot)
 }
 
-pub fn capitalized(word: Str) -> Text { word[..1].upper_ascii() + word[1..] }
+pub fn capitalized(word: Str) -> Text {
+  initial = word.first_bytes(1)
+  initial.upper_ascii() + word.trim_prefix(initial)
+}
 
 pub Person is Shown {
   fn text(self) -> Text { capitalized(@name) }
@@ -107,6 +110,10 @@ pub Subscriber is Shown {
       :recording(recording) => capitalized(recording.name)
     }
   }
+}
+
+pub fn Subscriber.as_person(self) -> Person? {
+  if self is :person(person) { person } else { none }
 }
 
 pub fn Person.title(self) -> Text { "{self} the {@trade}" }

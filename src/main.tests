@@ -143,6 +143,19 @@ test "a call that's being dialed ignores a swap, and the next call follows it" {
   })
 }
 
+test "two players' swaps bring the baker to the lighthouse keeper" {
+  with_server(() => {
+    sign_in("ann")
+    sign_in("bob")
+    _ = send("bob", "swap 231 233")
+    _ = send("ann", "swap 231 232")
+    news = "*** Bram the baker and Odile the lighthouse keeper are friends! ***\n"
+    heard = hear_out("ann", "listen bram\n")
+    expect heard.contains("Odile:   Three? That's my teatime!") and heard.ends_with(news)
+    expect receive("bob").ends_with(news)
+  })
+}
+
 test "a shutdown doesn't wait for an idle player" {
   with_server(() => {
     sign_in("ann")

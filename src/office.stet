@@ -69,6 +69,10 @@ pub fn Office.tick(edit self, edit tx: Tx) {
   for event in @town.tick() {
     match event {
       :call(scene) => @show_call(edit tx, scene)
+      :friendship(pair) => {
+        news = "*** {pair.needer.title()} and {pair.helper.title()} are friends! ***"
+        @operators.tell_all(edit tx, news)
+      }
       :morning => @operators.tell_all(edit tx, "Night {@town.night} falls on Muddlecombe.")
     }
   }

@@ -68,7 +68,16 @@ fn conversation(scene: Scene) -> [Passage; 4] {
   Scene { caller, answerer, .. } = scene
   hello = say(answerer, voices.hello(answerer))
   plea = say(:person(caller), "{surprise(scene)}{stories.about(caller.needs).plea}")
-  [hello, plea, turn_down(scene), say(:person(caller), pick(voices.sighs, scene))]
+  pair = scene.friendship
+    else return [hello, plea, turn_down(scene), say(:person(caller), pick(voices.sighs, scene))]
+
+  story = stories.about(pair.needer.needs)
+  rescue = say(:person(pair.helper), story.rescue)
+  if pair.needer == caller {
+    [hello, plea, rescue, say(:person(caller), pick(voices.thanks, scene))]
+  } else {
+    [hello, plea, say(answerer, "You think that you've got troubles? {story.plea}"), rescue]
+  }
 }
 
 // What the caller says first if somebody unexpected has answered.

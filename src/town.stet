@@ -2,6 +2,7 @@
 import random
 import ./cast { Person, Subscriber }
 import ./exchange { Call, Exchange, Stage }
+import ./friendships { Friendship, Friendships }
 import ./homes { Homes }
 import ./wiring { Line, Number, Swap, Wiring }
 
@@ -12,14 +13,16 @@ pub data Scene {
   caller: Person,
   number: Number,
   stage: Stage,
-  line: Line,            // where the call is going
-  answerer: Subscriber,  // who lives there
+  line: Line,               // where the call is going
+  answerer: Subscriber,     // who lives there
+  friendship: Friendship?,  // what comes of it, if they talk
 }
 
-pub type Event = call(Scene) | morning
+pub type Event = call(Scene) | friendship(Friendship) | morning
 
 pub type Town {
   pub readonly exchange: Exchange = Exchange(),
+  pub readonly friendships: Friendships = Friendships(),
   pub readonly night: Int = 1,
   homes: Homes,
   rng: random.Rng,
@@ -56,7 +59,13 @@ pub fn Town.swap(edit self, swap: Swap) { @exchange.swap(swap) }
 // ## Calls
 
 pub fn Town.tick(edit self) -> List<Event> {
-  var events = @exchange.step().map(call => Event.call(@scene_of(call)))
+  var events = List<Event>()
+  for call in @exchange.step() {
+    scene = @scene_of(call)
+    events.push(:call(scene))
+    if scene.stage.is_last() and @hang_up(scene) is some(pair) { events.push(:friendship(pair)) }
+  }
+
   if @ticks_to_next_call > 0 {
     @ticks_to_next_call -= 1
     return events
@@ -84,8 +93,7 @@ fn Town.call_with(self, subscriber: Subscriber) -> Scene? {
 // reminds a person to make theirs, so that players needn't wait for it.
 pub fn Town.plug_in(edit self, subscriber: Subscriber) -> Scene? {
   if @call_with(subscriber) is some(scene) { return scene }
-  :person(caller) = subscriber else return none
-  @start_call(caller)
+  @start_call(try subscriber.as_person())
 }
 
 // The caller's line has to be free.
@@ -96,14 +104,29 @@ fn Town.start_call(edit self, caller: Person) -> Scene {
   @scene_of(call)
 }
 
+// Returns the friendship that the call has made.
+fn Town.hang_up(edit self, scene: Scene) -> Friendship? {
+  // Nobody makes a friend through a busy tone.
+  claim if scene.stage is not :talking(_, _) { @friendships.all == old @friendships.all }
+
+  if scene.stage is not :talking(_, _) { return none }
+  @friendships.meet(scene.caller, try scene.answerer.as_person())
+}
+
 fn Town.scene_of(self, call: Call) -> Scene {
-  :person(caller) = @homes.subscriber_on(call.caller) else panic("recordings make no calls")
+  caller = @homes.subscriber_on(call.caller).as_person() else panic("recordings make no calls")
   line = call.wiring.route(call.number)
+  answerer = @homes.subscriber_on(line)
   Scene {
     caller,
     number: call.number,
     stage: call.stage,
     line,
-    answerer: @homes.subscriber_on(line),
+    answerer,
+    friendship: if answerer is :person(other) {
+      @friendships.possible(caller, other)
+    } else {
+      none
+    },
   }
 }

@@ -24,3 +24,33 @@ test "people go on dialing the same number after it's been redirected" {
     town.calls_until_morning().first_where(scene => scene.caller == :bram) else panic("no call")
   expect "{call.number}" == "231" and call.answerer == :person(:odile)
 }
+
+fn Town.send(edit self, number: Number, to: Person) {
+  for swap in @exchange.wiring.swaps_to_send(number, @homes.line_of(:person(to))) { @swap(swap) }
+}
+
+// Has an idle person make their call, and returns its last moment.
+fn Town.finish_call(edit self, caller: Person) -> Scene {
+  _ = @start_call(caller)
+  loop {
+    for event in @tick() {
+      if event is :call(scene) and scene.caller == caller and scene.stage.is_last() { return scene }
+    }
+  }
+}
+
+test "a call makes a friendship whichever end is in need" {
+  (caller, answerer) = each((Person.bram, Person.odile), (Person.odile, Person.bram))
+  var town = Town(1)
+  town.send(town.usual_number(caller), answerer)
+  _ = town.finish_call(caller)
+  expect town.friendships.all == [Friendship { needer: :bram, helper: :odile }]
+}
+
+test "the right person's busy tone makes no friendship" {
+  var town = Town(1)
+  town.send(town.usual_number(:bram), :odile)
+  _ = town.plug_in(:person(:odile))
+  expect town.finish_call(:bram).stage is :busy(_)
+  expect town.friendships.all.is_empty()
+}

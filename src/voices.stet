@@ -50,3 +50,10 @@ pub const sighs: [Str; 4] = [
   "I was so sure that this was the number.",
   "Well, thank you for listening. Good night.",
 ]
+
+pub const thanks: [Str; 4] = [
+  "Do you know, I think that I dialed the right number after all.",
+  "Really? You would? Oh, bless this dreadful telephone!",
+  "All this time, and you were only three digits away.",
+  "That's the nicest wrong number that I've ever had.",
+]
