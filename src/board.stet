@@ -27,9 +27,13 @@ pub fn trace(town: Town, number: Number) -> Text {
 // A lamp lights once for each call, when its last digit has been routed.
 pub fn lamp(scene: Scene) -> Text? {
   dialing = "* {scene.caller.title()} dials {scene.number}"
-  match scene.stage {
-    :talking(_, 0) => "{dialing} and gets {scene.answerer.title()}."
-    :busy(_) => "{dialing} and gets the busy tone."
-    :lifted | :in_district(_) | :in_street(_, _) | :talking(_, _) => none
+  answerer = scene.answerer.title()
+  match (scene.stage, scene.errand) {
+    (:talking(_, 0), :trouble) => "{dialing} and gets {answerer}."
+    (:talking(_, 0), :chat(friend)) if scene.is_astray() =>
+      "{dialing} for {friend}, but gets {answerer}."
+    (:talking(_, 0), :chat(friend)) => "{dialing} for a chat with {friend}."
+    (:busy(_), _) => "{dialing} and gets the busy tone."
+    else => none
   }
 }

@@ -19,6 +19,18 @@ pub fn Friendships.helper_of(self, needer: Person) -> Person? {
   @all.first_where(pair => pair.needer == needer)?.helper
 }
 
+pub fn Friendships.friends_of(self, person: Person) -> List<Person> {
+  @all.filter_map(pair => {
+    if pair.needer == person {
+      pair.helper
+    } else if pair.helper == person {
+      pair.needer
+    } else {
+      none
+    }
+  })
+}
+
 // Returns the friendship that would form if these two talked. Either can be the one in need.
 pub fn Friendships.possible(self, caller: Person, answerer: Person) -> Friendship? {
   if @would_help(answerer, caller) { return Friendship { needer: caller, helper: answerer } }

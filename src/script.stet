@@ -1,7 +1,8 @@
 // What an operator hears on a call. Each stage of the call adds a line or two.
 import unicode/wrapping
-import ./cast { Subscriber }
+import ./cast { Person, Subscriber }
 import ./exchange { Stage }
+import ./friendships { Friendship }
 import ./stories
 import ./streets
 import ./town { Scene }
@@ -65,39 +66,77 @@ fn busy_tone(scene: Scene) -> Text {
 }
 
 fn conversation(scene: Scene) -> [Passage; 4] {
-  Scene { caller, answerer, .. } = scene
-  hello = say(answerer, voices.hello(answerer))
-  plea = say(:person(caller), "{surprise(scene)}{stories.about(caller.needs).plea}")
-  pair = scene.friendship
-    else return [hello, plea, turn_down(scene), say(:person(caller), pick(voices.sighs, scene))]
+  hello = say(scene.answerer, voices.hello(scene.answerer))
+  [second, third, fourth] = if scene.friendship is some(pair) {
+    happy_accident(scene, pair)
+  } else if scene.errand is :chat(friend) and not scene.is_astray() {
+    chat(scene, friend)
+  } else {
+    [opening(scene), turn_down(scene), give_up(scene)]
+  }
 
+  [hello, second, third, fourth]
+}
+
+fn happy_accident(scene: Scene, pair: Friendship) -> [Passage; 3] {
   story = stories.about(pair.needer.needs)
   rescue = say(:person(pair.helper), story.rescue)
-  if pair.needer == caller {
-    [hello, plea, rescue, say(:person(caller), pick(voices.thanks, scene))]
+  if pair.needer == scene.caller {
+    [opening(scene), rescue, say(:person(pair.needer), pick(voices.thanks, scene))]
   } else {
-    [hello, plea, say(answerer, "You think that you've got troubles? {story.plea}"), rescue]
+    [
+      opening(scene),
+      say(scene.answerer, "You think that you've got troubles? {story.plea}"),
+      rescue,
+    ]
   }
 }
 
-// What the caller says first if somebody unexpected has answered.
-fn surprise(scene: Scene) -> Text {
-  expected = cast.usually_rings(scene.caller)
-  if scene.answerer == expected { "" } else { "Oh! I wanted {expected.title()}. Still... " }
+fn chat(scene: Scene, friend: Person) -> [Passage; 3] {
+  caller = Subscriber.person(scene.caller)
+  if friend.offers == scene.caller.needs {
+    story = stories.about(friend.offers)
+    farewell = say(caller, pick(voices.farewells, scene))
+    [say(caller, story.news), say(scene.answerer, story.answer), farewell]
+  } else {
+    story = stories.about(friend.needs)
+    question = say(caller, "It's only me, {friend}. How are you getting on?")
+    [question, say(scene.answerer, story.news), say(caller, story.answer)]
+  }
+}
+
+// The caller's first words to someone other than the friend they wanted.
+fn opening(scene: Scene) -> Passage {
+  plea = stories.about(scene.caller.needs).plea
+  words: Text = match scene.errand {
+    :trouble if scene.is_astray() => "Oh! I wanted {scene.intended().title()}. Still... {plea}"
+    :trouble => plea
+    :chat(friend) => "You're not {friend}! Oh, bother. Somebody has moved my friend."
+  }
+
+  say(:person(scene.caller), words)
 }
 
 // The answerer is no help, but lets slip what they're good for.
 fn turn_down(scene: Scene) -> Passage {
-  is_usual = scene.answerer == cast.usually_rings(scene.caller)
-  retort = stories.about(scene.caller.needs).retort
-  match scene.answerer {
-    :recording(recording) =>
-      say(scene.answerer, if is_usual { retort } else { voices.message(recording) })
-    :person(answerer) => {
-      refusal = if is_usual { retort } else { pick(voices.apologies, scene) }
-      say(scene.answerer, "{refusal} {stories.about(answerer.offers).aside}")
-    }
+  refusal = match scene.answerer {
+    _ if not scene.is_astray() => stories.about(scene.caller.needs).retort
+    :recording(recording) => voices.message(recording)
+    :person(_) if scene.errand is :chat(_) => "It's those operators again."
+    :person(_) => pick(voices.apologies, scene)
   }
+
+  answerer = scene.answerer.as_person() else return say(scene.answerer, refusal)
+  say(scene.answerer, "{refusal} {stories.about(answerer.offers).aside}")
+}
+
+fn give_up(scene: Scene) -> Passage {
+  words = match scene.errand {
+    :trouble => pick(voices.sighs, scene)
+    :chat(_) => "I'll ask around for the new number. Good night!"
+  }
+
+  say(:person(scene.caller), words)
 }
 
 // This isn't random, so that everyone who listens to a call hears the same words.

@@ -8,15 +8,28 @@ import ./wiring { Line, Number, Swap, Wiring }
 
 const ticks_between_calls = 5
 
+// Why someone is calling: about their trouble, or to chat with a friend.
+pub type Errand = trouble | chat(friend: Person)
+
 // A call at one moment, in terms of the people on it.
 pub data Scene {
   caller: Person,
+  errand: Errand,
   number: Number,
   stage: Stage,
   line: Line,               // where the call is going
   answerer: Subscriber,     // who lives there
   friendship: Friendship?,  // what comes of it, if they talk
 }
+
+pub fn Scene.intended(self) -> Subscriber {
+  match @errand {
+    :trouble => cast.usually_rings(@caller)
+    :chat(friend) => :person(friend)
+  }
+}
+
+pub fn Scene.is_astray(self) -> Bool { @answerer != @intended() }
 
 pub type Event = call(Scene) | friendship(Friendship) | morning
 
@@ -28,6 +41,8 @@ pub type Town {
   rng: random.Rng,
   yet_to_call: List<Person>,  // tonight, in order
   ticks_to_next_call: Size = 0,
+  errands: Map<Person, Errand> = Map(),                   // of each person's latest call
+  jotted_numbers: Map<(Person, Person), Number> = Map(),  // what one friend has down for another
 }
 
 // The same seed gives the same town.
@@ -52,6 +67,14 @@ pub fn Town.reached_by(self, number: Number) -> Subscriber {
 // the same however the wires are crossed.
 pub fn Town.usual_number(self, person: Person) -> Number {
   Wiring.straight().number_of(@homes.line_of(cast.usually_rings(person)))
+}
+
+pub fn Town.number_of(self, person: Person) -> Number {
+  @exchange.wiring.number_of(@homes.line_of(:person(person)))
+}
+
+fn Town.jot_down(edit self, person: Person, friend: Person) {
+  @jotted_numbers[(person, friend)] = @number_of(friend)
 }
 
 pub fn Town.swap(edit self, swap: Swap) { @exchange.swap(swap) }
@@ -99,9 +122,22 @@ pub fn Town.plug_in(edit self, subscriber: Subscriber) -> Scene? {
 // The caller's line has to be free.
 fn Town.start_call(edit self, caller: Person) -> Scene {
   @yet_to_call.retain(person => person != caller)
-  call = @exchange.dial(@homes.line_of(:person(caller)), @usual_number(caller))
-    else panic("the caller's line is free")
+  errand = @choose_errand(caller)
+  number = match errand {
+    :trouble => @usual_number(caller)
+    :chat(friend) => @jotted_numbers.get((caller, friend)) else panic("friends trade numbers")
+  }
+
+  call =
+    @exchange.dial(@homes.line_of(:person(caller)), number) else panic("the caller's line is free")
+  @errands[caller] = errand
   @scene_of(call)
+}
+
+// A trouble comes first. Once it's over, a person has time for their friends.
+fn Town.choose_errand(edit self, caller: Person) -> Errand {
+  if @friendships.helper_of(caller) is none { return :trouble }
+  :chat(@rng.choice(@friendships.friends_of(caller)) else panic("a helper is a friend"))
 }
 
 // Returns the friendship that the call has made.
@@ -109,8 +145,14 @@ fn Town.hang_up(edit self, scene: Scene) -> Friendship? {
   // Nobody makes a friend through a busy tone.
   claim if scene.stage is not :talking(_, _) { @friendships.all == old @friendships.all }
 
+  // Someone who misses a friend finds out the new number, so no swap parts them for good.
+  if scene.errand is :chat(friend) and scene.is_astray() { @jot_down(scene.caller, friend) }
+
   if scene.stage is not :talking(_, _) { return none }
-  @friendships.meet(scene.caller, try scene.answerer.as_person())
+  pair = try @friendships.meet(scene.caller, try scene.answerer.as_person())
+  @jot_down(pair.needer, pair.helper)
+  @jot_down(pair.helper, pair.needer)
+  pair
 }
 
 fn Town.scene_of(self, call: Call) -> Scene {
@@ -119,6 +161,7 @@ fn Town.scene_of(self, call: Call) -> Scene {
   answerer = @homes.subscriber_on(line)
   Scene {
     caller,
+    errand: @errands.get(caller) else panic("every call has an errand"),
     number: call.number,
     stage: call.stage,
     line,

@@ -54,3 +54,31 @@ test "the right person's busy tone makes no friendship" {
   expect town.finish_call(:bram).stage is :busy(_)
   expect town.friendships.all.is_empty()
 }
+
+fn Town.introduce(edit self, needer: Person, helper: Person) {
+  @send(@usual_number(needer), helper)
+  while @friendships.helper_of(needer) is none { _ = @tick() }
+}
+
+test "a friend dials the number that worked, and finds the new one after a swap" {
+  var town = Town(1)
+  town.introduce(:bram, :odile)
+  first = town.finish_call(:bram)
+  expect first.errand == :chat(:odile) and "{first.number}" == "231" and not first.is_astray()
+
+  town.swap(Swap { at: :main, one: 2, other: 3 })
+  second = town.finish_call(:bram)
+  expect "{second.number}" == "231" and second.is_astray()
+
+  third = town.finish_call(:bram)
+  expect "{third.number}" == "331" and third.answerer == :person(:odile)
+  expect town.friendships.helper_of(:bram) == :odile
+}
+
+test "a friend's call that goes astray can make another friendship" {
+  var town = Town(1)
+  town.introduce(:bram, :odile)
+  town.send(town.number_of(:odile), :ida)
+  expect town.finish_call(:bram).friendship == Friendship { needer: :ida, helper: :bram }
+  expect town.friendships.friends_of(:bram) == [:odile, :ida]
+}

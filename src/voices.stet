@@ -57,3 +57,10 @@ pub const thanks: [Str; 4] = [
   "All this time, and you were only three digits away.",
   "That's the nicest wrong number that I've ever had.",
 ]
+
+pub const farewells: [Str; 4] = [
+  "I'm glad that I rang. Good night, my friend.",
+  "Is that the time? We'll talk tomorrow.",
+  "You hang up first. No, you.",
+  "And to think that we met by mistake.",
+]

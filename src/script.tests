@@ -1,0 +1,39 @@
+import ./town { Errand }
+import ./wiring { Line, Number }
+
+fn transcript(
+  caller: Person,
+  errand: Errand,
+  answerer: Subscriber,
+  friendship: Friendship?,
+) -> Text {
+  line = Line { district: 0, street: 1, house: 2 }
+  number = Number { first: 1, second: 2, third: 3 }
+  scene = Scene { caller, errand, number, stage: :talking(line, 3), line, answerer, friendship }
+  so_far(scene).map(passage => passage.text).join("\n")
+}
+
+test "friends talk about what brought them together, whichever of them rings" {
+  (caller, friend) = each((Person.lionel, Person.wilf), (Person.wilf, Person.lionel))
+  expect transcript(caller, :chat(friend), :person(friend), none).contains("""
+      Lionel:  Oom. Oom. Oom?
+      Wilf:    Pah! Pah! Oh, that's the stuff. From the top.
+    """)
+}
+
+test "when it's the answerer who is in need, the caller comes to the rescue" {
+  heard =
+    transcript(:bram, :chat(:odile), :person(:ida), Friendship { needer: :ida, helper: :bram })
+  expect heard.contains("Bram:    You're not Odile!")
+  expect heard.contains("Ida:     You think that you've got troubles? Something small")
+  expect heard.contains("Bram:    You want Crumpet.")
+}
+
+test "every wrong number fits a terminal" {
+  for caller in Person.all {
+    for answerer in cast.subscribers {
+      heard = transcript(caller, :trouble, answerer, none)
+      expect heard.is_ascii() and heard.lines().all(row => row.size < 80)
+    }
+  }
+}
