@@ -1,5 +1,6 @@
 // The switchboard, which shows the wiring as it stands and the calls that go through it.
 import unicode
+import ./cast { Person }
 import ./streets
 import ./town { Scene, Town }
 import ./wiring { Number }
@@ -22,6 +23,21 @@ pub fn trace(town: Town, number: Number) -> Text {
   line = town.exchange.wiring.route(number)
   district = streets.district_name(line.district)
   "{number} goes through {district} to {streets.address(line)}: {town.reached_by(number).title()}."
+}
+
+// Says how many numbers a swap has moved, and what that means for each of these callers.
+pub fn changes(before: Town, after: Town, callers: [Person]) -> Text {
+  moved = wiring.all_numbers.filter(number => before.reached_by(number) != after.reached_by(number))
+  var text = "That moves {moved.size} numbers."
+  for caller in callers {
+    number = after.usual_number(caller)
+    if moved.has(number) {
+      text.add("\n  {caller} dials {number}, and will get {after.reached_by(number)}")
+      text.add(" instead of {before.reached_by(number)}.")
+    }
+  }
+
+  text
 }
 
 // A lamp lights once for each call, when its last digit has been routed.

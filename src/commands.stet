@@ -2,7 +2,15 @@
 import ./cast { Subscriber }
 import ./wiring { Digit, Number, Path, Swap }
 
-pub type Command = listen(Subscriber) | board | trace(Number) | swap(Swap) | quiet | who | quit
+pub type Command =
+  | listen(Subscriber)
+  | notes
+  | board
+  | trace(Number)
+  | swap(Swap)
+  | quiet
+  | who
+  | quit
 
 pub table Mistake | advice: Str {
   unknown         | "That isn't a command."
@@ -17,6 +25,7 @@ pub fn parse(line: Str) -> Command fails Mistake {
   match line.lower_ascii().words().list() {
     ["listen", name] => :listen(cast.find(name) else fail Mistake.name)
     ["listen", ..] => fail Mistake.name
+    ["notes"] => :notes
     ["board"] => :board
     ["trace", word] => :trace(parse_number(word) else fail Mistake.number)
     ["trace", ..] => fail Mistake.number

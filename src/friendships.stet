@@ -19,6 +19,10 @@ pub fn Friendships.helper_of(self, needer: Person) -> Person? {
   @all.first_where(pair => pair.needer == needer)?.helper
 }
 
+pub fn Friendships.has_helped(self, helper: Person) -> Bool {
+  @all.any(pair => pair.helper == helper)
+}
+
 pub fn Friendships.friends_of(self, person: Person) -> List<Person> {
   @all.filter_map(pair => {
     if pair.needer == person {

@@ -47,7 +47,7 @@ test "one player's swap is announced, and redirects the numbers for everyone" {
     sign_in("ann")
     sign_in("bob")
     expect receive("ann") == "Operator Bob pulls up a stool.\n"
-    expect send("ann", "swap 2 3") == "You cross 2 and 3.\n"
+    expect send("ann", "swap 2 3") == "You cross 2 and 3. That moves 18 numbers.\n"
     expect receive("bob") == "Operator Ann crosses 2 and 3.\n"
     expect send("bob", "trace 213")
       == "213 goes through Hillside to 3 Orchard Rise: Bram the baker.\n"
@@ -153,6 +153,37 @@ test "two players' swaps bring the baker to the lighthouse keeper" {
     heard = hear_out("ann", "listen bram\n")
     expect heard.contains("Odile:   Three? That's my teatime!") and heard.ends_with(news)
     expect receive("bob").ends_with(news)
+  })
+}
+
+test "the notebook has what was overheard, follows the wiring, and drops what's settled" {
+  with_server(() => {
+    sign_in("ann")
+    wait(5s)
+    _ = receive("ann")
+    expect send("ann", "notes").starts_with("There are no leads")
+
+    _ = hear_out("ann", "listen ida\n")
+    _ = hear_out("ann", "listen nell\n")
+    expect send("ann", "swap 31 33") == """
+      You cross 31 and 33. That moves 6 numbers.
+        Ida dials 332, and will get Hugo instead of Ned.
+        Nell dials 313, and will get Rosa instead of Bram.
+
+      """
+    expect send("ann", "notes") == """
+      IN NEED  DIALS  GETS  WANTS
+      Ida      332    Hugo  to stop something small from eating books
+      Nell     313    Rosa  a feast for hungry bees
+
+      OF USE  IS AT  BECAUSE
+      Bram    333    has six kittens that need homes
+      Ned     312    fills notebooks with sonnets
+
+      """
+
+    expect hear_out("ann", "listen nell\n").contains("are friends")
+    expect not send("ann", "notes").contains("Nell")
   })
 }
 

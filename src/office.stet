@@ -4,14 +4,19 @@ import shared_state { SharedState, Tx, Visitor }
 import ./board
 import ./cast { Subscriber }
 import ./commands { Command }
+import ./notebook { Notebook }
 import ./operators { Name, Operators }
-import ./script
+import ./script { Passage }
 import ./town { Scene, Town }
 import ./wiring { Swap }
 
 pub shared port Shared = SharedState<Office>
 
-pub type Office { town: Town, pub operators: Operators = Operators() }
+pub type Office {
+  town: Town,
+  notebook: Notebook = Notebook(),
+  pub operators: Operators = Operators(),
+}
 
 fn Office.visit_tables(edit self, edit visitor: Visitor) { @operators.visit_tables(edit visitor) }
 
@@ -35,6 +40,7 @@ pub fn Office.leave(edit self, edit tx: Tx, name: Name) {
 pub fn Office.run(edit self, edit tx: Tx, name: Name, command: Command) {
   reply: Text = match command {
     :listen(subscriber) => @listen(name, subscriber)
+    :notes => @notebook.page(@town)
     :board => board.draw(@town)
     :trace(number) => board.trace(@town, number)
     :swap(swap) => @swap(edit tx, name, swap)
@@ -54,13 +60,20 @@ fn Office.listen(edit self, name: Name, subscriber: Subscriber) -> Text {
   scene = @town.plug_in(subscriber)
     else return "Nobody is on to {subscriber.title()}, and a recording makes no calls."
   @operators.plug_in(name, scene.caller)
-  script.so_far(scene).map(passage => passage.text).join("\n")
+  script.so_far(scene).map(passage => @overhear(passage)).join("\n")
+}
+
+// Only what an operator has heard goes in the notebook.
+fn Office.overhear(edit self, passage: Passage) -> Text {
+  if passage.clue is some(clue) { @notebook.add(clue) }
+  passage.text
 }
 
 fn Office.swap(edit self, edit tx: Tx, name: Name, swap: Swap) -> Text {
+  before = copy @town
   @town.swap(swap)
   @operators.tell_others(edit tx, name, "Operator {name} crosses {swap}.")
-  "You cross {swap}."
+  "You cross {swap}. {board.changes(before, @town, @notebook.open_needs(@town))}"
 }
 
 // The town stands still while nobody is on duty, so that nobody misses anything.
@@ -85,7 +98,7 @@ fn Office.show_call(edit self, edit tx: Tx, scene: Scene) {
 
   passage = script.latest(scene)
   for name in @operators.listening_to(scene.caller) {
-    @operators.tell(edit tx, name, passage.text)
+    @operators.tell(edit tx, name, @overhear(passage))
     if scene.stage.is_last() { @operators.unplug(name) }
   }
 }

@@ -3,6 +3,7 @@ import unicode/wrapping
 import ./cast { Person, Subscriber }
 import ./exchange { Stage }
 import ./friendships { Friendship }
+import ./notebook { Clue }
 import ./stories
 import ./streets
 import ./town { Scene }
@@ -10,7 +11,8 @@ import ./voices
 
 const page_width = 78.0
 
-pub data Passage { text: Text }
+// The clue is what a listener learns from the text.
+pub data Passage { text: Text, clue: Clue? = none }
 
 // What the call's latest stage adds.
 pub fn latest(scene: Scene) -> Passage { passage_at(scene, scene.stage) }
@@ -114,7 +116,11 @@ fn opening(scene: Scene) -> Passage {
     :chat(friend) => "You're not {friend}! Oh, bother. Somebody has moved my friend."
   }
 
-  say(:person(scene.caller), words)
+  say(
+    :person(scene.caller),
+    words,
+    if scene.errand is :trouble { :need(scene.caller) } else { none },
+  )
 }
 
 // The answerer is no help, but lets slip what they're good for.
@@ -127,7 +133,7 @@ fn turn_down(scene: Scene) -> Passage {
   }
 
   answerer = scene.answerer.as_person() else return say(scene.answerer, refusal)
-  say(scene.answerer, "{refusal} {stories.about(answerer.offers).aside}")
+  say(scene.answerer, "{refusal} {stories.about(answerer.offers).aside}", :offer(answerer))
 }
 
 fn give_up(scene: Scene) -> Passage {
@@ -144,8 +150,8 @@ fn pick(phrases: [Str; 4], scene: Scene) -> Str {
   phrases[(Int(scene.caller) + scene.line.street + scene.line.house) % phrases.size]
 }
 
-fn say(speaker: Subscriber, words: Str) -> Passage {
+fn say(speaker: Subscriber, words: Str, clue: Clue? = none) -> Passage {
   label = "  {speaker}:".pad_end(11)
   rows = wrapping.at_spaces(words, page_width - F64(label.size), word => F64(word.size))
-  Passage { text: label + rows.join("\n" + " ".repeat(label.size)) }
+  Passage { text: label + rows.join("\n" + " ".repeat(label.size)), clue }
 }

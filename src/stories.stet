@@ -8,6 +8,8 @@ pub data Story {
   rescue: Str,  // The helper hears the plea at last.
   news: Str,    // On later calls, the one who was helped has news,
   answer: Str,  // and the helper answers.
+  wanted: Str,  // The notebook's words for the need,
+  talent: Str,  // and for the offer.
 }
 
 pub fn about(help: Help) -> Story {
@@ -19,6 +21,8 @@ pub fn about(help: Help) -> Story {
       rescue: "Three? That's my teatime! Is yours the one lit window? I've waved for years.",
       news: "I've made a loaf shaped like your lighthouse. It leans a bit.",
       answer: "So does the lighthouse. Look out of your window, I'm flashing you a hello.",
+      wanted: "a voice at three in the morning",
+      talent: "up all night, with nobody to chat to",
     }
     :piano_tuning => Story {
       plea: "The school piano is wheezing, and every hymn comes out sour.",
@@ -27,6 +31,8 @@ pub fn about(help: Help) -> Story {
       rescue: "Eighty-eight ivories, and none of them flinches? I'll bring my small pliers.",
       news: "The infants sang in tune today. One of them cried from the shock.",
       answer: "Lovely. Bring it back in six months, and no toffee on the keys.",
+      wanted: "a cure for a sour piano",
+      talent: "has perfect pitch",
     }
     :spare_hive => Story {
       plea: "There's a great humming in my belfry, and something golden drips on the pews.",
@@ -35,6 +41,8 @@ pub fn about(help: Help) -> Story {
       rescue: "That's no miracle, that's my Beatrice and her forty thousand! I'll bring a box.",
       news: "I rather miss them. It was the best attendance I've ever had.",
       answer: "They send their regards, and a jar. They still hum on Sundays.",
+      wanted: "rid of a golden humming in the belfry",
+      talent: "has a hive standing empty",
     }
     :speech_lessons => Story {
       plea: "I've a speech to give, and when I stand up the words simply won't flow.",
@@ -43,6 +51,8 @@ pub fn about(help: Help) -> Story {
       rescue: "Breathe, go slowly, and picture them all lying down. Come by, and we'll practice.",
       news: "I opened the new car park today. There wasn't a dry eye.",
       answer: "Splendid. Next time, try not to call it a final resting place.",
+      wanted: "the nerve to speak in public",
+      talent: "has given nine hundred eulogies",
     }
     :dance_lessons => Story {
       plea: "It's the Policemen's Ball on Saturday, and I have two left feet.",
@@ -51,6 +61,8 @@ pub fn about(help: Help) -> Story {
       rescue: "Two left feet is just a matching pair. Come at closing, and bring a rose.",
       news: "I dipped the Chief Inspector. He's asked me not to stop.",
       answer: "You're my prime cut, Ned. On Thursday we do the paso doble.",
+      wanted: "help with two left feet",
+      talent: "has medals for the tango",
     }
     :grazing => Story {
       plea: "The churchyard grass is up to my chest. I've mislaid an entire family.",
@@ -59,6 +71,8 @@ pub fn about(help: Help) -> Story {
       rescue: "Four acres? Oh, you dear man. Her name is Duchess, and she starts tomorrow.",
       news: "Duchess has cleared the north side. Also two wreaths and my hat.",
       answer: "She only eats the hats of people that she respects.",
+      wanted: "four acres of long grass cut",
+      talent: "has a goat with nothing left to eat",
     }
     :safecracking => Story {
       plea: "I've locked the key of the vault inside the vault. Nobody must know.",
@@ -67,6 +81,8 @@ pub fn about(help: Help) -> Story {
       rescue: "Is it a Grimshaw triple-lever? Lord forgive me, I'll need four minutes.",
       news: "The auditors asked how we got it open. I said that it was an act of God.",
       answer: "Near enough. You might change the back door too. I couldn't help noticing.",
+      wanted: "a way into a locked vault",
+      talent: "was once known as Fingers",
     }
     :poetry => Story {
       plea: "I'm in love, and all I've got on the page is 'Dear Sir, you are sturdy.'",
@@ -75,6 +91,8 @@ pub fn about(help: Help) -> Story {
       rescue: "'Sturdy' rhymes with 'hurdy-gurdy'. Proceed to the station, and we'll fix it.",
       news: "He wrote back! He says that I'm the anvil of his soul. Is that good?",
       answer: "It's a full confession, Greta. We'll answer with a villanelle.",
+      wanted: "words for a love letter",
+      talent: "fills notebooks with sonnets",
     }
     :swimming_lessons => Story {
       plea: "Thirty years afloat, and I never learned to swim. I think about it all day.",
@@ -83,6 +101,8 @@ pub fn about(help: Help) -> Story {
       rescue: "Is that you I pass every morning? Get in at six. I've never lost a patient.",
       news: "I did eleven strokes today! The passengers were a bit surprised.",
       answer: "Very good. Repeat twice daily, but moor the ferry first.",
+      wanted: "to stop being afraid of sinking",
+      talent: "crosses the bay each dawn, without a boat",
     }
     :quiet_pipes => Story {
       plea: "There's a ghost in my cellar. It knocks and groans whenever I run a bath.",
@@ -91,6 +111,8 @@ pub fn about(help: Help) -> Story {
       rescue: "Three knocks and a moan? That's a 1911 copper riser! Don't let anyone touch it.",
       news: "The guests miss the ghost. Could you put it back, just for weekends?",
       answer: "I've fitted a valve. Left for knocking, right for the full wail.",
+      wanted: "rid of a ghost that knocks at bath time",
+      talent: "longs for an old pipe that bangs",
     }
     :head_for_heights => Story {
       plea: "Don't tell the lads, but I go giddy on the second rung of a ladder.",
@@ -99,6 +121,8 @@ pub fn about(help: Help) -> Story {
       rescue: "We'll start on a doormat and work up. You'll be on the steeple by June.",
       news: "I got a cat out of a tree! Well, a shrub. But I didn't shut my eyes.",
       answer: "That's how it starts. Sandwiches on the bus shelter tomorrow?",
+      wanted: "courage on a ladder",
+      talent: "can coax anyone onto a roof",
     }
     :sleep => Story {
       plea: "I haven't slept since March. I've tried everything that I prescribe.",
@@ -107,6 +131,8 @@ pub fn about(help: Help) -> Story {
       rescue: "How dreadful. Let me distract you. 'Item one, culverts.' Doctor? ...Doctor?",
       news: "I'm tucked in. Do the bit about the gravel budget.",
       answer: "With pleasure. Nobody has ever had a favorite bit before.",
+      wanted: "one good night's sleep",
+      talent: "reads out minutes that nobody sits through",
     }
     :mouser => Story {
       plea: "Something small is eating the books. It's got through Dickens, and begun Eliot.",
@@ -115,6 +141,8 @@ pub fn about(help: Help) -> Story {
       rescue: "You want Crumpet. She's the fiercest of the litter, and she's very quiet.",
       news: "Crumpet has cleared Fiction. She sleeps in Returns.",
       answer: "Her mother's so proud. I'll send round a sardine bun.",
+      wanted: "to stop something small from eating books",
+      talent: "has six kittens that need homes",
     }
     :portuguese => Story {
       plea: "I've had a letter from Lisbon for nine years, and I can't read a word of it.",
@@ -123,6 +151,8 @@ pub fn about(help: Help) -> Story {
       rescue: "Spell it out... Mabel, sit down. You've a sister, and she has a vineyard.",
       news: "She's written again! What's a 'saudade'? Is it contagious?",
       answer: "Very. It means that she misses you. Get your pen, and we'll answer.",
+      wanted: "a letter from Lisbon read out",
+      talent: "dreams in Portuguese",
     }
     :chess => Story {
       plea: "I've played both sides of the same chess game for a year, and I'm losing.",
@@ -131,6 +161,8 @@ pub fn about(help: Help) -> Story {
       rescue: "Pawn to king four. Well? I've got a horseshoe cooling. Your move.",
       news: "Knight takes bishop. I thought of it in the middle of somebody's fringe.",
       answer: "I saw the fringe. Rook takes knight, and that's check.",
+      wanted: "a worthy opponent",
+      talent: "has thirty-two iron men, and no challenger",
     }
     :arithmetic => Story {
       plea: "My books won't balance. By my sums, I owe myself eleven thousand tulips.",
@@ -139,6 +171,8 @@ pub fn about(help: Help) -> Story {
       rescue: "Eleven thousand? Oh, how delicious. You didn't carry the one. Bring it all!",
       news: "I did the till by myself, and it came out the same twice!",
       answer: "Gold star, Rosa. And you showed your working.",
+      wanted: "accounts that add up",
+      talent: "does long division for fun",
     }
     :recipes => Story {
       plea: "My mother-in-law's coming to dinner, and I've been known to burn soup.",
@@ -147,6 +181,8 @@ pub fn about(help: Help) -> Story {
       rescue: "You want her own sister's hotpot. It came through in May. It can't be burned.",
       news: "She had seconds! She says that it tastes strangely familiar.",
       answer: "Try the trifle next. I'm expecting it in Tuesday's post.",
+      wanted: "a dinner that can't be burned",
+      talent: "knows every recipe in town",
     }
     :stain_removal => Story {
       plea: "I'm getting married on Sunday, and I tried on the white suit after work.",
@@ -155,6 +191,8 @@ pub fn about(help: Help) -> Story {
       rescue: "Soot, on white linen? All over? At last, a worthy foe. Don't rub it!",
       news: "The photographs have come. Mum keeps asking who the clean one is.",
       answer: "My finest hour. Do wear it to work again, I'm bored.",
+      wanted: "a sooty wedding suit made white",
+      talent: "can shift any stain",
     }
     :duet => Story {
       plea: "I play the tuba, but it's all oom. I've nobody to do the pah.",
@@ -163,6 +201,8 @@ pub fn about(help: Help) -> Story {
       rescue: "Pah? I've been going pah by myself for eleven years! Count us in.",
       news: "Oom. Oom. Oom?",
       answer: "Pah! Pah! Oh, that's the stuff. From the top.",
+      wanted: "a pah to go with the oom",
+      talent: "plays the piccolo, all alone",
     }
     :clockwork => Story {
       plea: "The works have stopped, so I'm pushing the lamp round by hand. I'm so dizzy.",
@@ -171,6 +211,8 @@ pub fn about(help: Help) -> Story {
       rescue: "It's only a barber's pole with ambitions! I'll row out with my springs.",
       news: "It runs like a dream. But should the beam have red and white stripes?",
       answer: "Force of habit. Three captains have come in for a trim.",
+      wanted: "a great lamp to turn by itself",
+      talent: "builds gears, and wants a bigger job",
     }
     :hush => Story {
       plea: "I've a sailor's parrot in the waiting room, and it won't stop swearing.",
@@ -179,6 +221,8 @@ pub fn about(help: Help) -> Story {
       rescue: "Hold it up to the receiver. ...Shh. There. Bring it on Mondays for a top-up.",
       news: "He only whispers now. Today he asked if I had anything by Trollope.",
       answer: "He may have a ticket. He's better behaved than the mayor.",
+      wanted: "a rude parrot to pipe down",
+      talent: "can silence anything with one eyebrow",
     }
     :flowers => Story {
       plea: "My bees have nothing to eat. There's not a bloom for a mile around.",
@@ -187,6 +231,8 @@ pub fn about(help: Help) -> Story {
       rescue: "Would they like lavender? Say that they would. I haven't seen my floor in weeks.",
       news: "The honey's come out mauve, and the bees are ever so calm.",
       answer: "And I've found my floor! There was a customer on it.",
+      wanted: "a feast for hungry bees",
+      talent: "has ten thousand lavenders too many",
     }
     :metal_detector => Story {
       plea: "I dropped Grandfather's silver thimble somewhere in Long Meadow.",
@@ -195,6 +241,8 @@ pub fn about(help: Help) -> Story {
       rescue: "Real silver? In a known field? I'll get my headphones. Don't move!",
       news: "I've sewn you a cover for the machine, with a pocket for nails.",
       answer: "How kind. Same field on Sunday? I've a good feeling about the ditch.",
+      wanted: "a silver thimble found in a meadow",
+      talent: "walks the fields with a machine that beeps",
     }
     :jokes => Story {
       plea: "My patients are all terrified. If only I knew how to make them laugh.",
@@ -203,6 +251,8 @@ pub fn about(help: Help) -> Story {
       rescue: "People who haven't heard them, and can't get up? Love, get a pencil.",
       news: "I told the one about the walrus. He laughed so wide that I did two fillings.",
       answer: "Wait till you try the bishop and the eel. Numb them first.",
+      wanted: "a way to make frightened people laugh",
+      talent: "knows four thousand jokes",
     }
   }
 }
