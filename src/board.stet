@@ -1,6 +1,7 @@
 // The switchboard, which shows the wiring as it stands and the calls that go through it.
 import unicode
 import ./cast { Person }
+import ./friendships { Friendship }
 import ./streets
 import ./town { Scene, Town }
 import ./wiring { Number }
@@ -52,4 +53,24 @@ pub fn lamp(scene: Scene) -> Text? {
     (:busy(_), _) => "{dialing} and gets the busy tone."
     else => none
   }
+}
+
+pub fn good_news(town: Town, pair: Friendship) -> Text {
+  """
+    *** {pair.needer.title()} and {pair.helper.title()} are friends!
+    *** Operator {town.credit_for(pair)} crossed the wires. {progress(town)}
+    """
+}
+
+pub fn list_friends(town: Town) -> Text {
+  rows: List<List<Text>> = town.friendships.all.map(pair => [
+    "{pair.needer.title()}",
+    "found {pair.helper.title()}",
+    "({town.credit_for(pair)})",
+  ])
+  unicode.format_table(rows, []) + progress(town)
+}
+
+pub fn progress(town: Town) -> Text {
+  "Troubles mended: {town.friendships.all.size} of {Person.all.size}."
 }

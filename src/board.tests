@@ -2,8 +2,8 @@ import ./wiring { Swap }
 
 test "the board shows who each number reaches now" {
   var town = Town(1)
-  town.swap(Swap { at: :main, one: 1, other: 3 })
-  town.swap(Swap { at: :district(2), one: 1, other: 2 })
+  town.swap(Swap { at: :main, one: 1, other: 3 }, "Ann")
+  town.swap(Swap { at: :district(2), one: 1, other: 2 }, "Ann")
   expect draw(town) == """
     1 Hillside  11 Orchard Rise   111 Vera     112 Hugo   113 Bram
                 12 Windmill Way   121 Dot      122 Otto   123 Jasper

@@ -10,3 +10,9 @@ test "nobody's usual number is any use to either of them" {
     expect answerer.offers != caller.needs and caller.offers != answerer.needs
   }
 }
+
+// The script tells one story in each call.
+test "no two people need each other" {
+  (one, other) = (each(Person.all), each(Person.all))
+  expect one.offers != other.needs or other.offers != one.needs
+}

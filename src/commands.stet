@@ -5,6 +5,7 @@ import ./wiring { Digit, Number, Path, Swap }
 pub type Command =
   | listen(Subscriber)
   | notes
+  | friends
   | board
   | trace(Number)
   | swap(Swap)
@@ -26,6 +27,7 @@ pub fn parse(line: Str) -> Command fails Mistake {
     ["listen", name] => :listen(cast.find(name) else fail Mistake.name)
     ["listen", ..] => fail Mistake.name
     ["notes"] => :notes
+    ["friends"] => :friends
     ["board"] => :board
     ["trace", word] => :trace(parse_number(word) else fail Mistake.number)
     ["trace", ..] => fail Mistake.number

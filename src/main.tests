@@ -149,10 +149,16 @@ test "two players' swaps bring the baker to the lighthouse keeper" {
     sign_in("bob")
     _ = send("bob", "swap 231 233")
     _ = send("ann", "swap 231 232")
-    news = "*** Bram the baker and Odile the lighthouse keeper are friends! ***\n"
+    news = """
+      *** Bram the baker and Odile the lighthouse keeper are friends!
+      *** Operator Ann crossed the wires. Troubles mended: 1 of 24.
+
+      """
     heard = hear_out("ann", "listen bram\n")
     expect heard.contains("Odile:   Three? That's my teatime!") and heard.ends_with(news)
     expect receive("bob").ends_with(news)
+    expect send("bob", "friends")
+      == "Bram the baker  found Odile the lighthouse keeper  (Ann)\nTroubles mended: 1 of 24.\n"
   })
 }
 

@@ -41,6 +41,7 @@ pub fn Office.run(edit self, edit tx: Tx, name: Name, command: Command) {
   reply: Text = match command {
     :listen(subscriber) => @listen(name, subscriber)
     :notes => @notebook.page(@town)
+    :friends => board.list_friends(@town)
     :board => board.draw(@town)
     :trace(number) => board.trace(@town, number)
     :swap(swap) => @swap(edit tx, name, swap)
@@ -71,7 +72,7 @@ fn Office.overhear(edit self, passage: Passage) -> Text {
 
 fn Office.swap(edit self, edit tx: Tx, name: Name, swap: Swap) -> Text {
   before = copy @town
-  @town.swap(swap)
+  @town.swap(swap, name)
   @operators.tell_others(edit tx, name, "Operator {name} crosses {swap}.")
   "You cross {swap}. {board.changes(before, @town, @notebook.open_needs(@town))}"
 }
@@ -82,10 +83,7 @@ pub fn Office.tick(edit self, edit tx: Tx) {
   for event in @town.tick() {
     match event {
       :call(scene) => @show_call(edit tx, scene)
-      :friendship(pair) => {
-        news = "*** {pair.needer.title()} and {pair.helper.title()} are friends! ***"
-        @operators.tell_all(edit tx, news)
-      }
+      :friendship(pair) => @operators.tell_all(edit tx, board.good_news(@town, pair))
       :morning => @operators.tell_all(edit tx, "Night {@town.night} falls on Muddlecombe.")
     }
   }

@@ -9,7 +9,17 @@ fn transcript(
 ) -> Text {
   line = Line { district: 0, street: 1, house: 2 }
   number = Number { first: 1, second: 2, third: 3 }
-  scene = Scene { caller, errand, number, stage: :talking(line, 3), line, answerer, friendship }
+  scene = Scene {
+    caller,
+    errand,
+    number,
+    stage: :talking(line, 3),
+    line,
+    answerer,
+    friendship,
+    crossed_by: none,
+  }
+
   so_far(scene).map(passage => passage.text).join("\n")
 }
 

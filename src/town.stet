@@ -11,6 +11,9 @@ const ticks_between_calls = 5
 // Why someone is calling: about their trouble, or to chat with a friend.
 pub type Errand = trouble | chat(friend: Person)
 
+// The parts of a call that the exchange doesn't know.
+data Ticket { errand: Errand, crossed_by: Text? }
+
 // A call at one moment, in terms of the people on it.
 pub data Scene {
   caller: Person,
@@ -20,6 +23,7 @@ pub data Scene {
   line: Line,               // where the call is going
   answerer: Subscriber,     // who lives there
   friendship: Friendship?,  // what comes of it, if they talk
+  crossed_by: Text?,        // the operator who last moved the number before it was dialed
 }
 
 pub fn Scene.intended(self) -> Subscriber {
@@ -41,8 +45,10 @@ pub type Town {
   rng: random.Rng,
   yet_to_call: List<Person>,  // tonight, in order
   ticks_to_next_call: Size = 0,
-  errands: Map<Person, Errand> = Map(),                   // of each person's latest call
+  tickets: Map<Person, Ticket> = Map(),                   // of each person's latest call
   jotted_numbers: Map<(Person, Person), Number> = Map(),  // what one friend has down for another
+  last_moved_by: Map<Number, Text> = Map(),
+  credits: Map<Friendship, Text> = Map(),
 }
 
 // The same seed gives the same town.
@@ -77,7 +83,18 @@ fn Town.jot_down(edit self, person: Person, friend: Person) {
   @jotted_numbers[(person, friend)] = @number_of(friend)
 }
 
-pub fn Town.swap(edit self, swap: Swap) { @exchange.swap(swap) }
+pub fn Town.swap(edit self, swap: Swap, operator: Str) {
+  before = copy @exchange.wiring
+  @exchange.swap(swap)
+  for number in wiring.all_numbers {
+    if @exchange.wiring.route(number) != before.route(number) { @last_moved_by[number] = operator }
+  }
+}
+
+// The operator whose swap sent the call that made this friendship.
+pub fn Town.credit_for(self, pair: Friendship) -> Str {
+  @credits.get(pair) else panic("every friendship is credited")
+}
 
 // ## Calls
 
@@ -130,7 +147,7 @@ fn Town.start_call(edit self, caller: Person) -> Scene {
 
   call =
     @exchange.dial(@homes.line_of(:person(caller)), number) else panic("the caller's line is free")
-  @errands[caller] = errand
+  @tickets[caller] = Ticket { errand, crossed_by: @last_moved_by.get(number) }
   @scene_of(call)
 }
 
@@ -150,6 +167,7 @@ fn Town.hang_up(edit self, scene: Scene) -> Friendship? {
 
   if scene.stage is not :talking(_, _) { return none }
   pair = try @friendships.meet(scene.caller, try scene.answerer.as_person())
+  @credits[pair] = scene.crossed_by else panic("only a swap sends a call to someone new")
   @jot_down(pair.needer, pair.helper)
   @jot_down(pair.helper, pair.needer)
   pair
@@ -157,11 +175,13 @@ fn Town.hang_up(edit self, scene: Scene) -> Friendship? {
 
 fn Town.scene_of(self, call: Call) -> Scene {
   caller = @homes.subscriber_on(call.caller).as_person() else panic("recordings make no calls")
+  ticket = @tickets.get(caller) else panic("every call has a ticket")
   line = call.wiring.route(call.number)
   answerer = @homes.subscriber_on(line)
   Scene {
     caller,
-    errand: @errands.get(caller) else panic("every call has an errand"),
+    errand: ticket.errand,
+    crossed_by: ticket.crossed_by,
     number: call.number,
     stage: call.stage,
     line,

@@ -19,14 +19,16 @@ test "left alone, everyone rings their usual wrong number once a night" (seed: u
 
 test "people go on dialing the same number after it's been redirected" {
   var town = Town(1)
-  town.swap(Swap { at: :street(2, 3), one: 1, other: 2 })
+  town.swap(Swap { at: :street(2, 3), one: 1, other: 2 }, "Ann")
   call =
     town.calls_until_morning().first_where(scene => scene.caller == :bram) else panic("no call")
   expect "{call.number}" == "231" and call.answerer == :person(:odile)
 }
 
 fn Town.send(edit self, number: Number, to: Person) {
-  for swap in @exchange.wiring.swaps_to_send(number, @homes.line_of(:person(to))) { @swap(swap) }
+  for swap in @exchange.wiring.swaps_to_send(number, @homes.line_of(:person(to))) {
+    @swap(swap, "Ann")
+  }
 }
 
 // Has an idle person make their call, and returns its last moment.
@@ -66,7 +68,7 @@ test "a friend dials the number that worked, and finds the new one after a swap"
   first = town.finish_call(:bram)
   expect first.errand == :chat(:odile) and "{first.number}" == "231" and not first.is_astray()
 
-  town.swap(Swap { at: :main, one: 2, other: 3 })
+  town.swap(Swap { at: :main, one: 2, other: 3 }, "Ann")
   second = town.finish_call(:bram)
   expect "{second.number}" == "231" and second.is_astray()
 
@@ -81,4 +83,15 @@ test "a friend's call that goes astray can make another friendship" {
   town.send(town.number_of(:odile), :ida)
   expect town.finish_call(:bram).friendship == Friendship { needer: :ida, helper: :bram }
   expect town.friendships.friends_of(:bram) == [:odile, :ida]
+}
+
+test "the credit goes to whoever last moved the number before it was dialed" {
+  var town = Town(1)
+  town.swap(Swap { at: :street(2, 3), one: 1, other: 3 }, "Ann")
+  town.swap(Swap { at: :street(2, 3), one: 1, other: 2 }, "Bob")
+  town.swap(Swap { at: :street(2, 3), one: 2, other: 3 }, "Cy")
+  _ = town.plug_in(:person(:bram))
+  town.swap(Swap { at: :main, one: 1, other: 2 }, "Di")
+  for _ in 0..6 { _ = town.tick() }
+  expect town.credit_for(Friendship { needer: :bram, helper: :odile }) == "Bob"
 }
