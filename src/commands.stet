@@ -6,6 +6,7 @@ pub type Command =
   | listen(Subscriber)
   | notes
   | friends
+  | paper
   | board
   | trace(Number)
   | swap(Swap)
@@ -28,6 +29,7 @@ pub fn parse(line: Str) -> Command fails Mistake {
     ["listen", ..] => fail Mistake.name
     ["notes"] => :notes
     ["friends"] => :friends
+    ["paper"] => :paper
     ["board"] => :board
     ["trace", word] => :trace(parse_number(word) else fail Mistake.number)
     ["trace", ..] => fail Mistake.number

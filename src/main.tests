@@ -102,7 +102,7 @@ test "lamps show the town's calls, except to a player who asks for quiet" {
 
     wait(3m)
     expect receive("ann").contains("* Bram the baker dials 231 and gets the weather line.\n")
-    expect receive("bob") == "Night 2 falls on Muddlecombe.\n"
+    expect receive("bob") == "The Bugle is out: NOTHING HAPPENS, AGAIN. (Type: paper)\n"
   })
 }
 
@@ -179,7 +179,7 @@ test "the notebook has what was overheard, follows the wiring, and drops what's 
       """
     expect send("ann", "notes") == """
       IN NEED  DIALS  GETS  WANTS
-      Ida      332    Hugo  to stop something small from eating books
+      Ida      332    Hugo  a guard against small eaters of books
       Nell     313    Rosa  a feast for hungry bees
 
       OF USE  IS AT  BECAUSE
@@ -190,6 +190,54 @@ test "the notebook has what was overheard, follows the wiring, and drops what's 
 
     expect hear_out("ann", "listen nell\n").contains("are friends")
     expect not send("ann", "notes").contains("Nell")
+  })
+}
+
+test "the paper reports the night's results, and its small ad is a lead" {
+  with_server(() => {
+    sign_in("ann")
+    _ = send("ann", "quiet")
+    expect send("ann", "paper").contains("SMALL ADS. Odile")
+    expect send("ann", "notes").contains("Odile")
+
+    _ = send("ann", "swap 231 232")
+    _ = hear_out("ann", "listen bram\n")
+    _ = hear_out("ann", "listen bram\n")
+    _ = send("ann", "swap 11 12")
+    wait(190s)
+    expect receive("ann") == "The Bugle is out: BAKER AND BEACON TALK TILL DAWN. (Type: paper)\n"
+    expect send("ann", "paper") == """
+      ========================================================================
+                               THE MUDDLECOMBE BUGLE
+                             The morning after night 1
+      ========================================================================
+                          BAKER AND BEACON TALK TILL DAWN
+
+      Bram the baker, who wanted a voice at three in the morning, was
+      connected in error with Odile the lighthouse keeper, who is up all
+      night, with nobody to chat to. They are now firm friends. Operator Ann
+      denies everything.
+
+      CROSSED LINES. Lionel asked Mabel the postmistress for a pah to go with
+      the oom. Vera asked Felix the barber for some peace from a rude parrot.
+      Dot asked the speaking clock for a way into a locked vault.
+
+      SOCIETY. Heard laughing on the telephone with friends: Bram.
+
+      AT THE EXCHANGE. Of 24 calls, 6 went astray and 1 got the busy tone.
+      Engineers found 2 swaps in the wiring, and blame mice.
+
+      SMALL ADS. Amos the ferryman dreams in Portuguese. Nobody ever asks.
+
+                             Troubles mended: 1 of 24.
+      ========================================================================
+
+      """
+
+    wait(190s)
+    _ = receive("ann")
+    next_day = send("ann", "paper")
+    expect next_day.contains("after night 2") and not next_day.contains("BEACON")
   })
 }
 

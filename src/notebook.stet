@@ -25,6 +25,15 @@ fn Notebook.open_offers(self, town: Town) -> List<Person> {
   )
 }
 
+// Picks someone whose offer is still a secret, and if it can, one that a known need is waiting for.
+pub fn Notebook.best_lead(self, town: Town) -> Person? {
+  unknown = Person.all.filter(
+    person => not @clues.has(:offer(person)) and not town.friendships.has_helped(person)
+  )
+  wanted = @open_needs(town).map(person => person.needs)
+  unknown.first_where(person => wanted.has(person.offers)) else unknown.first()
+}
+
 pub fn Notebook.page(self, town: Town) -> Text {
   needs = @open_needs(town).map(person => need_row(town, person))
   offers = @open_offers(town).map(person => offer_row(town, person))

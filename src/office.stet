@@ -4,6 +4,7 @@ import shared_state { SharedState, Tx, Visitor }
 import ./board
 import ./cast { Subscriber }
 import ./commands { Command }
+import ./newspaper { Edition, Report }
 import ./notebook { Notebook }
 import ./operators { Name, Operators }
 import ./script { Passage }
@@ -15,13 +16,16 @@ pub shared port Shared = SharedState<Office>
 pub type Office {
   town: Town,
   notebook: Notebook = Notebook(),
+  report: Report = Report(),
+  edition: Edition,  // the latest
   pub operators: Operators = Operators(),
 }
 
 fn Office.visit_tables(edit self, edit visitor: Visitor) { @operators.visit_tables(edit visitor) }
 
 pub fn new(seed: u64) -> SharedState<Office> {
-  shared_state.new(Office { town: Town(seed) }, Office.visit_tables)
+  town = Town(seed)
+  shared_state.new(Office { town, edition: newspaper.first_edition(town) }, Office.visit_tables)
 }
 
 // Returns false if the name is in use.
@@ -42,6 +46,7 @@ pub fn Office.run(edit self, edit tx: Tx, name: Name, command: Command) {
     :listen(subscriber) => @listen(name, subscriber)
     :notes => @notebook.page(@town)
     :friends => board.list_friends(@town)
+    :paper => @read_paper()
     :board => board.draw(@town)
     :trace(number) => board.trace(@town, number)
     :swap(swap) => @swap(edit tx, name, swap)
@@ -70,9 +75,15 @@ fn Office.overhear(edit self, passage: Passage) -> Text {
   passage.text
 }
 
+fn Office.read_paper(edit self) -> Text {
+  if @edition.advertiser is some(person) { @notebook.add(:offer(person)) }
+  @edition.text
+}
+
 fn Office.swap(edit self, edit tx: Tx, name: Name, swap: Swap) -> Text {
   before = copy @town
   @town.swap(swap, name)
+  @report.note_swap()
   @operators.tell_others(edit tx, name, "Operator {name} crosses {swap}.")
   "You cross {swap}. {board.changes(before, @town, @notebook.open_needs(@town))}"
 }
@@ -82,11 +93,25 @@ pub fn Office.tick(edit self, edit tx: Tx) {
   if @operators.is_empty() { return }
   for event in @town.tick() {
     match event {
-      :call(scene) => @show_call(edit tx, scene)
-      :friendship(pair) => @operators.tell_all(edit tx, board.good_news(@town, pair))
-      :morning => @operators.tell_all(edit tx, "Night {@town.night} falls on Muddlecombe.")
+      :call(scene) => {
+        @report.note_call(scene)
+        @show_call(edit tx, scene)
+      }
+      :friendship(pair) => {
+        @report.note_friendship(pair)
+        @operators.tell_all(edit tx, board.good_news(@town, pair))
+      }
+      :morning(night) => {
+        @publish(edit tx, @report.to_edition(@town, night, @notebook.best_lead(@town)))
+        @report = Report()
+      }
     }
   }
+}
+
+fn Office.publish(edit self, edit tx: Tx, take edition: Edition) {
+  @operators.tell_all(edit tx, "The Bugle is out: {edition.headline}. (Type: paper)")
+  @edition = edition
 }
 
 fn Office.show_call(edit self, edit tx: Tx, scene: Scene) {

@@ -35,12 +35,12 @@ pub fn Scene.intended(self) -> Subscriber {
 
 pub fn Scene.is_astray(self) -> Bool { @answerer != @intended() }
 
-pub type Event = call(Scene) | friendship(Friendship) | morning
+pub type Event = call(Scene) | friendship(Friendship) | morning(after_night: Int)
 
 pub type Town {
   pub readonly exchange: Exchange = Exchange(),
   pub readonly friendships: Friendships = Friendships(),
-  pub readonly night: Int = 1,
+  night: Int = 1,
   homes: Homes,
   rng: random.Rng,
   yet_to_call: List<Person>,  // tonight, in order
@@ -112,9 +112,9 @@ pub fn Town.tick(edit self) -> List<Event> {
   }
 
   if @yet_to_call.is_empty() {
+    events.push(:morning(@night))
     @night += 1
     @yet_to_call = everyone_shuffled(edit @rng)
-    events.push(:morning)
   }
 
   if @yet_to_call.first_where(person => @call_with(:person(person)) is none) is some(caller) {

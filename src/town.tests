@@ -3,7 +3,7 @@ fn Town.calls_until_morning(edit self) -> List<Scene> {
   var dialed = List<Scene>()
   loop {
     for event in @tick() {
-      if event is :morning { return dialed }
+      if event is :morning(_) { return dialed }
       if event is :call(scene) and scene.stage is :lifted { dialed.push(scene) }
     }
   }
