@@ -48,7 +48,7 @@ pub fn lamp(scene: Scene) -> Text? {
   match (scene.stage, scene.errand) {
     (:talking(_, 0), :trouble) => "{dialing} and gets {answerer}."
     (:talking(_, 0), :chat(friend)) if scene.is_astray() =>
-      "{dialing} for {friend}, but gets {answerer}."
+      "{dialing} for {friend}, but gets {scene.answerer}."
     (:talking(_, 0), :chat(friend)) => "{dialing} for a chat with {friend}."
     (:busy(_), _) => "{dialing} and gets the busy tone."
     else => none

@@ -16,3 +16,12 @@ test "no two people need each other" {
   (one, other) = (each(Person.all), each(Person.all))
   expect one.offers != other.needs or other.offers != one.needs
 }
+
+test "help passes round the whole town in one ring, as the souvenir edition says" {
+  var person = Person.bram, met = Set<Person>()
+  while met.add(person) {
+    person = Person.all.first_where(helper => helper.offers == person.needs) else panic("no helper")
+  }
+
+  expect person == :bram and met.size == Person.all.size
+}

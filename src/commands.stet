@@ -10,6 +10,7 @@ pub type Command =
   | board
   | trace(Number)
   | swap(Swap)
+  | again
   | quiet
   | who
   | quit
@@ -35,6 +36,7 @@ pub fn parse(line: Str) -> Command fails Mistake {
     ["trace", ..] => fail Mistake.number
     ["swap", one, other] => :swap(parse_swap(one, other))
     ["swap", ..] => fail Mistake.contacts
+    ["again"] => :again
     ["quiet"] => :quiet
     ["who"] => :who
     ["quit"] => :quit

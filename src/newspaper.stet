@@ -53,6 +53,21 @@ pub fn first_edition(town: Town) -> Edition {
   print(town, "Welcome edition", "TOWN STILL DIALING WRONG NUMBERS", [story], :odile)
 }
 
+pub fn last_edition(town: Town) -> Edition {
+  story = "For the first time on record, nobody in Muddlecombe has anything to complain about. "
+    + "Each of us has been helped by one neighbor and has helped another, and the Bugle's "
+    + "inquiries show that this joins the whole town in a single ring. It took "
+    + "{town.swaps_made.with_noun("swap", "swaps")}. The Exchange apologizes for any convenience."
+
+  var tally = Map<Text, Int>()
+  for pair in town.friendships.all { tally.increment(town.credit_for(pair)) }
+  honors =
+    tally.entry_list().sorted_by(entry => -entry.value).map(entry => "{entry.key} ({entry.value})")
+  thanks = "WITH THANKS to the worst operators that a town ever had: {honors.join(", ")}."
+  notice = "NOTICE. To start over, with everyone in new homes, type: again"
+  print(town, "Souvenir edition", "NO SUCH THING AS A WRONG NUMBER", [story, thanks, notice], none)
+}
+
 pub fn Report.to_edition(self, town: Town, night: Int, advertiser: Person?) -> Edition {
   var articles = List<Text>()
   for at, pair in @friendships {

@@ -50,6 +50,7 @@ pub fn Office.run(edit self, edit tx: Tx, name: Name, command: Command) {
     :board => board.draw(@town)
     :trace(number) => board.trace(@town, number)
     :swap(swap) => @swap(edit tx, name, swap)
+    :again => @start_over(edit tx, name)
     :quiet => if @operators.toggle_quiet(name) {
       "Your lamps are off."
     } else {
@@ -88,6 +89,20 @@ fn Office.swap(edit self, edit tx: Tx, name: Name, swap: Swap) -> Text {
   "You cross {swap}. {board.changes(before, @town, @notebook.open_needs(@town))}"
 }
 
+fn Office.start_over(edit self, edit tx: Tx, name: Name) -> Text {
+  if not @town.is_happy() {
+    return "Not while anyone still needs you. {board.progress(@town)}"
+  }
+
+  for listener in @operators.names() { @operators.unplug(listener) }
+  @town = @town.successor()
+  @notebook = Notebook()
+  @report = Report()
+  @operators.tell_others(edit tx, name, "Operator {name} straightens the wires, and starts over.")
+  @publish(edit tx, newspaper.first_edition(@town))
+  "Everyone has moved house, and their troubles are back."
+}
+
 // The town stands still while nobody is on duty, so that nobody misses anything.
 pub fn Office.tick(edit self, edit tx: Tx) {
   if @operators.is_empty() { return }
@@ -101,7 +116,9 @@ pub fn Office.tick(edit self, edit tx: Tx) {
         @report.note_friendship(pair)
         @operators.tell_all(edit tx, board.good_news(@town, pair))
       }
+      :happy_ending => @publish(edit tx, newspaper.last_edition(@town))
       :morning(night) => {
+        if @town.is_happy() { continue }  // The souvenir edition stays on the desk.
         @publish(edit tx, @report.to_edition(@town, night, @notebook.best_lead(@town)))
         @report = Report()
       }

@@ -35,11 +35,12 @@ pub fn Scene.intended(self) -> Subscriber {
 
 pub fn Scene.is_astray(self) -> Bool { @answerer != @intended() }
 
-pub type Event = call(Scene) | friendship(Friendship) | morning(after_night: Int)
+pub type Event = call(Scene) | friendship(Friendship) | happy_ending | morning(after_night: Int)
 
 pub type Town {
   pub readonly exchange: Exchange = Exchange(),
   pub readonly friendships: Friendships = Friendships(),
+  pub readonly swaps_made: Int = 0,
   night: Int = 1,
   homes: Homes,
   rng: random.Rng,
@@ -62,6 +63,11 @@ pub fn Town.new(seed: u64) -> Town {
 fn everyone_shuffled(edit rng: random.Rng) -> List<Person> {
   rng.sample(Person.all, Person.all.size)
 }
+
+pub fn Town.is_happy(self) -> Bool { @friendships.all.size == Person.all.size }
+
+// Returns a town of the same people, in new homes and with all their troubles back.
+pub fn Town.successor(edit self) -> Town { Town(@rng.next()) }
 
 // ## Numbers
 
@@ -86,6 +92,7 @@ fn Town.jot_down(edit self, person: Person, friend: Person) {
 pub fn Town.swap(edit self, swap: Swap, operator: Str) {
   before = copy @exchange.wiring
   @exchange.swap(swap)
+  @swaps_made += 1
   for number in wiring.all_numbers {
     if @exchange.wiring.route(number) != before.route(number) { @last_moved_by[number] = operator }
   }
@@ -103,7 +110,10 @@ pub fn Town.tick(edit self) -> List<Event> {
   for call in @exchange.step() {
     scene = @scene_of(call)
     events.push(:call(scene))
-    if scene.stage.is_last() and @hang_up(scene) is some(pair) { events.push(:friendship(pair)) }
+    if scene.stage.is_last() and @hang_up(scene) is some(pair) {
+      events.push(:friendship(pair))
+      if @is_happy() { events.push(:happy_ending) }
+    }
   }
 
   if @ticks_to_next_call > 0 {
