@@ -13,10 +13,11 @@ pub type Command =
   | again
   | quiet
   | who
+  | help
   | quit
 
 pub table Mistake | advice: Str {
-  unknown         | "That isn't a command."
+  unknown         | "That isn't a command. Type: help"
   name            | "Listen to whom? Give a name from the board, as in: listen bram"
   number          | "A number has three digits from 1 to 3, as in: trace 213"
   contacts        | "Name two contacts of one switch, as in: swap 1 2, swap 21 23 or swap 211 213"
@@ -39,6 +40,7 @@ pub fn parse(line: Str) -> Command fails Mistake {
     ["again"] => :again
     ["quiet"] => :quiet
     ["who"] => :who
+    ["help" | "?", ..] => :help
     ["quit"] => :quit
     else => fail Mistake.unknown
   }

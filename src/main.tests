@@ -35,7 +35,7 @@ test "a player traces a number, is forgiven a slip, and quits" {
     sign_in("ann")
     expect send("ann", "trace 213")
       == "213 goes through Old Town to 3 Market Row: Kit the chimney sweep.\n"
-    expect send("ann", "\ntrase 213") == "That isn't a command.\n"
+    expect send("ann", "\ntrase 213") == "That isn't a command. Type: help\n"
 
     reply = write_bytes("ann", "quit\r\n", 1s)
     expect reply.bytes() == "Good night, Operator Ann.\n" and reply.is_closed()
@@ -238,6 +238,16 @@ test "the paper reports the night's results, and its small ad is a lead" {
     _ = receive("ann")
     next_day = send("ann", "paper")
     expect next_day.contains("after night 2") and not next_day.contains("BEACON")
+  })
+}
+
+test "the example in the help works" {
+  with_server(() => {
+    sign_in("ann")
+    expect send("ann", "help").contains("swap 1 2 (now at 232), swap 23 21 (at 212), swap 212 213")
+    (_, wanted) = send("ann", "trace 132").cut(':')
+    _ = send("ann", "swap 1 2\nswap 23 21\nswap 212 213")
+    expect send("ann", "trace 213").ends_with(wanted else panic("132 wasn't traced"))
   })
 }
 

@@ -4,6 +4,7 @@ import shared_state { SharedState, Tx, Visitor }
 import ./board
 import ./cast { Subscriber }
 import ./commands { Command }
+import ./guide
 import ./newspaper { Edition, Report }
 import ./notebook { Notebook }
 import ./operators { Name, Operators }
@@ -32,7 +33,10 @@ pub fn new(seed: u64) -> SharedState<Office> {
 pub fn Office.join(edit self, edit tx: Tx, name: Name) -> Bool {
   if not @operators.add(name) { return false }
   @operators.tell_others(edit tx, name, "Operator {name} pulls up a stool.")
-  @operators.reply(name, "Good evening, Operator {name}.")
+  @operators.reply(
+    name,
+    "Good evening, Operator {name}. {board.progress(@town)}\n\n{guide.welcome}",
+  )
   true
 }
 
@@ -57,6 +61,7 @@ pub fn Office.run(edit self, edit tx: Tx, name: Name, command: Command) {
       "Your lamps are on."
     }
     :who => "On duty: {@operators.names().sorted().join(", ")}."
+    :help => guide.help
     :quit => "Good night, Operator {name}."
   }
 
