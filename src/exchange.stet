@@ -114,6 +114,7 @@ pub fn Exchange.swap(edit self, swap: Swap) {
 pub fn Exchange.step(edit self) -> List<Call> {
   claim result.size == old @calls.size
   claim every at in 0..result.size { is_same_call(result[at], (old @calls)[at]) }
+  claim every line: Line { result.count(call => call.holds(line)) <= 1 }
   claim @calls == result.filter(call => not call.stage.is_last())
   claim @wiring == old @wiring
 

@@ -124,8 +124,9 @@ test "a listener hears a call from the first digit, even if they plug in late" {
         Ned:     Police. Hello, hello, hello.
         Ida:     Something small is eating the books. It's got through Dickens, and
                  begun Eliot.
-        Ned:     I can't arrest them, Ida. The handcuffs slide right off. I'd take a
-                 note, but my notebook's full of sonnets. It's a quiet beat.
+        Ned:     I can't arrest them, Ida. The handcuffs slide right off.
+                 I'd take a note, but my notebook's full of sonnets. It's a quiet
+                 beat.
         Ida:     Well, thank you for listening. Good night.
         (click)
 
@@ -182,7 +183,7 @@ test "the notebook has what was overheard, follows the wiring, and drops what's 
       Ida      332    Hugo  a guard against small eaters of books
       Nell     313    Rosa  a feast for hungry bees
 
-      OF USE  IS AT  BECAUSE
+      OF USE  IS AT  TALENT
       Bram    333    has six kittens that need homes
       Ned     312    fills notebooks with sonnets
 
@@ -248,6 +249,48 @@ test "the example in the help works" {
     (_, wanted) = send("ann", "trace 132").cut(':')
     _ = send("ann", "swap 1 2\nswap 23 21\nswap 212 213")
     expect send("ann", "trace 213").ends_with(wanted else panic("132 wasn't traced"))
+  })
+}
+
+test "players who plug in at once share one call" {
+  with_server(() => {
+    names = ["ann", "bob", "cy"]
+    for name in names { sign_in(name) }
+    for name in names { _ = receive(name) }
+    heard = simulate(only: [], () => tasks.map(names, name => hear_out(name, "listen bram\n")))
+    expect heard[0].contains("ringing the weather line") and heard.all(text => text == heard[0])
+  })
+}
+
+test "swaps that are made at once all take effect, in the order that they're announced" {
+  with_server(() => {
+    swaps = [("ann", "1 2"), ("bob", "2 3"), ("cy", "11 13")]
+    for (name, _) in swaps { sign_in(name) }
+    sign_in("di")
+    straight = send("di", "board")
+    _ = simulate(only: [], () => tasks.map(swaps, ((name, pair)) => send(name, "swap {pair}")))
+
+    // Each swap undoes itself, so making them again in reverse straightens the wires.
+    announced = receive("di").lines().map(row => Text(row))
+    expect announced.size == 3
+    for row in announced.reversed() {
+      [_, _, "crosses", one, "and", other] =
+        row.trim_suffix(".").words().list() else panic("not a swap")
+      _ = send("di", "swap {one} {other}")
+    }
+
+    expect send("di", "board") == straight
+  })
+}
+
+test "a line that's too long ends only that player's connection" {
+  with_server(() => {
+    sign_in("ann")
+    expect send("ann", "who".pad_end(256)) == "On duty: Ann.\n"
+    expect write_bytes("ann", [0xff, 0, '\n'], 1s).bytes() == "That isn't a command. Type: help\n"
+    expect send("ann", "who".pad_end(300)) == "That line is too long.\n"
+    sign_in("bob")
+    expect send("bob", "who") == "On duty: Bob.\n"
   })
 }
 

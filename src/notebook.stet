@@ -43,7 +43,7 @@ pub fn Notebook.page(self, town: Town) -> Text {
 
   [
     section(["IN NEED", "DIALS", "GETS", "WANTS"], needs),
-    section(["OF USE", "IS AT", "BECAUSE"], offers),
+    section(["OF USE", "IS AT", "TALENT"], offers),
   ].join("\n").trim()
 }
 

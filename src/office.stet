@@ -70,7 +70,7 @@ pub fn Office.run(edit self, edit tx: Tx, name: Name, command: Command) {
 
 fn Office.listen(edit self, name: Name, subscriber: Subscriber) -> Text {
   scene = @town.plug_in(subscriber)
-    else return "Nobody is on to {subscriber.title()}, and a recording makes no calls."
+    else return "Nobody is calling {subscriber.title()}, and a recording makes no calls."
   @operators.plug_in(name, scene.caller)
   script.so_far(scene).map(passage => @overhear(passage)).join("\n")
 }

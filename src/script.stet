@@ -88,7 +88,7 @@ fn happy_accident(scene: Scene, pair: Friendship) -> [Passage; 3] {
   } else {
     [
       opening(scene),
-      say(scene.answerer, "You think that you've got troubles? {story.plea}"),
+      say(scene.answerer, "You think that you've got troubles?\n{story.plea}"),
       rescue,
     ]
   }
@@ -111,7 +111,7 @@ fn chat(scene: Scene, friend: Person) -> [Passage; 3] {
 fn opening(scene: Scene) -> Passage {
   plea = stories.about(scene.caller.needs).plea
   words: Text = match scene.errand {
-    :trouble if scene.is_astray() => "Oh! I wanted {scene.intended().title()}. Still... {plea}"
+    :trouble if scene.is_astray() => "Oh! I wanted {scene.intended().title()}. Still...\n{plea}"
     :trouble => plea
     :chat(friend) => "You're not {friend}! Oh, bother. Somebody has moved my friend."
   }
@@ -133,7 +133,7 @@ fn turn_down(scene: Scene) -> Passage {
   }
 
   answerer = scene.answerer.as_person() else return say(scene.answerer, refusal)
-  say(scene.answerer, "{refusal} {stories.about(answerer.offers).aside}", :offer(answerer))
+  say(scene.answerer, "{refusal}\n{stories.about(answerer.offers).aside}", :offer(answerer))
 }
 
 fn give_up(scene: Scene) -> Passage {

@@ -35,7 +35,7 @@ test "when it's the answerer who is in need, the caller comes to the rescue" {
   heard =
     transcript(:bram, :chat(:odile), :person(:ida), Friendship { needer: :ida, helper: :bram })
   expect heard.contains("Bram:    You're not Odile!")
-  expect heard.contains("Ida:     You think that you've got troubles? Something small")
+  expect heard.contains("Ida:     You think that you've got troubles?\n           Something small")
   expect heard.contains("Bram:    You want Crumpet.")
 }
 
