@@ -12,3 +12,19 @@
 4. No line carries two calls at once.
 5. A friendship forms only when one person really offers what the other needs.
 6. No amount of bad wiring makes a town impossible to finish.
+
+## Other rules that a player would notice
+- The town stands still while nobody is signed in.
+- Each person makes a call each night, unless a listener has already prompted one. Someone dials every five steps, and the paper comes out when all have had their turn.
+- Listening to an idle person makes them call at once. Recordings never call, and offer nothing.
+- A person in trouble always dials the same number. Once they're helped, they ring one of their friends instead.
+- A friend dials the number that last worked. If the call goes astray, they learn the new number for next time. Friendships never end.
+- A friendship forms when the conversation ends, whether or not anyone is listening. Either the caller or the answerer can be the one in need.
+- A line is in use from the moment that its receiver is lifted, so ringing yourself gets the busy tone. If two calls reach a line together, the older gets it.
+- The credit for a friendship goes to the operator who last moved the number before it was dialed.
+- All players share one notebook. It has only what someone has overheard or read in a small ad, and leaves out what's settled.
+- A player isn't shown lamps while listening to a call.
+- Only the latest paper is kept. Once the town is happy, its souvenir edition stays until someone types `again`.
+- A name is 1 to 16 ASCII letters or digits, whatever their case, and is free again when its player leaves.
+- A connection is closed for a first line that isn't a name, five minutes without a name, or a line of over 256 bytes. There's room for 200 players.
+- A player who stops reading misses news, and is told so. They're disconnected if nothing can be sent to them for a minute.
