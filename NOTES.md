@@ -18,7 +18,8 @@
 - Each person makes a call each night, unless a listener has already prompted one. Someone dials every five steps, and the paper comes out when all have had their turn.
 - Listening to an idle person makes them call at once. Recordings never call, and offer nothing.
 - A person in trouble always dials the same number. Once they're helped, they ring one of their friends instead.
-- A friend dials the number that last worked. If the call goes astray, they learn the new number for next time. Friendships never end.
+- New friends each take down the number that reaches the other as they hang up. If a swap came during their call, that may not be the number that was dialed.
+- A friend keeps dialing that number until a call to it goes astray, even to a busy tone. They then take down the number that's right as they hang up. Friendships never end.
 - A friendship forms when the conversation ends, whether or not anyone is listening. Either the caller or the answerer can be the one in need.
 - A line is in use from the moment that its receiver is lifted, so ringing yourself gets the busy tone. If two calls reach a line together, the older gets it.
 - The credit for a friendship goes to the operator who last moved the number before it was dialed.

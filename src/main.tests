@@ -163,6 +163,19 @@ test "two players' swaps bring the baker to the lighthouse keeper" {
   })
 }
 
+test "a swap during their first call gives a new friend a number that was never dialed" {
+  with_server(() => {
+    sign_in("ann")
+    _ = send("ann", "swap 231 232")
+    _ = write_bytes_until("ann", "listen bram\n", 30s, heard => heard.bytes().contains("ringing"))
+    expect hear_out("ann", "swap 1 2\n").contains("are friends!")
+
+    heard = hear_out("ann", "listen bram\n")
+    expect heard.starts_with("Bram the baker lifts the receiver and dials 131.\n")
+    expect heard.contains("ringing Odile")
+  })
+}
+
 test "the notebook has what was overheard, follows the wiring, and drops what's settled" {
   with_server(() => {
     sign_in("ann")

@@ -62,7 +62,7 @@ fn Town.introduce(edit self, needer: Person, helper: Person) {
   while @friendships.helper_of(needer) is none { _ = @tick() }
 }
 
-test "a friend dials the number that worked, and finds the new one after a swap" {
+test "a friend dials the number that they took down, and finds the new one after a miss" {
   var town = Town(1)
   town.introduce(:bram, :odile)
   first = town.finish_call(:bram)
@@ -75,6 +75,23 @@ test "a friend dials the number that worked, and finds the new one after a swap"
   third = town.finish_call(:bram)
   expect "{third.number}" == "331" and third.answerer == :person(:odile)
   expect town.friendships.helper_of(:bram) == :odile
+}
+
+test "a swap during a chat isn't noticed until the next call goes astray" {
+  var town = Town(1)
+  town.introduce(:bram, :odile)
+  _ = town.plug_in(:person(:bram))
+  town.swap(Swap { at: :main, one: 2, other: 3 }, "Ann")
+  while town.call_with(:person(:bram)) is not none { _ = town.tick() }
+  expect "{town.finish_call(:bram).number}" == "231"
+}
+
+test "a friend whose call strays to a busy line finds the new number too" {
+  var town = Town(1)
+  town.introduce(:bram, :odile)
+  town.send(town.number_of(:odile), :bram)
+  expect town.finish_call(:bram).stage is :busy(_)
+  expect town.finish_call(:bram).answerer == :person(:odile)
 }
 
 test "a friend's call that goes astray can make another friendship" {
