@@ -15,7 +15,31 @@ pub type Stage =
   | busy(callee: Line)
 
 pub fn Stage.is_last(self) -> Bool {
+  claim result == (steps_left(self) == 0)
+
   self is :busy(_) or (self is :talking(_, remark) and remark == last_remark)
+}
+
+// `next` is one digit or one remark after `stage`.
+pub spec fn follows(next: Stage, stage: Stage) -> Bool {
+  match stage {
+    :lifted => next is :in_district(_)
+    :in_district(_) => next is :in_street(_, _)
+    :in_street(_, _) => next is :talking(_, 0) | :busy(_)
+    :talking(_, remark) => next is :talking(_, next_remark) and next_remark == remark + 1
+    :busy(_) => false
+  }
+}
+
+// The most steps that a call can still take.
+spec fn steps_left(stage: Stage) -> Int {
+  match stage {
+    :lifted => 6
+    :in_district(_) => 5
+    :in_street(_, _) => 4
+    :talking(_, remark) => 3 - remark
+    :busy(_) => 0
+  }
 }
 
 // A call has its own copy of the wiring, so a swap between two of its digits can't affect it.
@@ -43,12 +67,17 @@ pub fn Call.holds(self, line: Line) -> Bool {
   claim if line == @caller { result }
   claim if @stage is :talking(callee, _) and line == callee { result }
 
+  // A call that's only on its way to a line, or finds it busy, doesn't tie it up.
+  claim if result and line != @caller { @stage is :talking(callee, _) and line == callee }
+
   line == @caller or (@stage is :talking(callee, _) and line == callee)
 }
 
 // Returns the call one digit or one remark later. `calls` is every call, including this one.
 fn Call.advanced(self, calls: [Call]) -> Call {
-  proved require calls.has(self)
+  proved require calls.has(self) and not @stage.is_last()
+
+  claim follows(result.stage, @stage)
 
   // The third digit gets through exactly when the line is free.
   claim if @stage is :in_street(_, _) {
@@ -69,7 +98,7 @@ fn Call.advanced(self, calls: [Call]) -> Call {
   Call { ..self, stage }
 }
 
-spec fn is_same_call(call: Call, earlier: Call) -> Bool {
+pub spec fn is_same_call(call: Call, earlier: Call) -> Bool {
   call.caller == earlier.caller and call.number == earlier.number and call.wiring == earlier.wiring
 }
 
@@ -79,6 +108,8 @@ pub type Exchange {
 }
   // No line carries two calls at once.
   claim every line: Line { @calls.count(call => call.holds(line)) <= 1 }
+  // A call is dropped as soon as it ends, which frees its lines.
+  claim every call in @calls { steps_left(call.stage) > 0 }
 
 pub fn Exchange.new() -> Exchange { Exchange {} }
 
@@ -114,6 +145,16 @@ pub fn Exchange.swap(edit self, swap: Swap) {
 pub fn Exchange.step(edit self) -> List<Call> {
   claim result.size == old @calls.size
   claim every at in 0..result.size { is_same_call(result[at], (old @calls)[at]) }
+
+  // Each call moves on by exactly one digit or remark, and so comes nearer to its end.
+  claim every at in 0..result.size { follows(result[at].stage, (old @calls)[at].stage) }
+  claim every at in 0..result.size {
+    steps_left(result[at].stage) < steps_left((old @calls)[at].stage)
+  }
+
+  // A third digit gets the busy tone exactly when the line was in use, or an older call has just
+  // taken it.
+  claim every at in 0..result.size { is_busy_if_taken(result, old @calls, at) }
   claim every line: Line { result.count(call => call.holds(line)) <= 1 }
   claim @calls == result.filter(call => not call.stage.is_last())
   claim @wiring == old @wiring
@@ -121,6 +162,9 @@ pub fn Exchange.step(edit self) -> List<Call> {
   for at in 0..@calls.size {
     invariant @calls.size == old @calls.size and @wiring == old @wiring
     invariant every other in 0..@calls.size { is_same_call(@calls[other], (old @calls)[other]) }
+    invariant every other in 0..at { follows(@calls[other].stage, (old @calls)[other].stage) }
+    invariant every other in 0..at { is_busy_if_taken(@calls, old @calls, other) }
+    invariant every other in at..@calls.size { @calls[other] == (old @calls)[other] }
     invariant every line: Line { @calls.count(call => call.holds(line)) <= 1 }
 
     @calls[at] = @calls[at].advanced(@calls)
@@ -129,4 +173,28 @@ pub fn Exchange.step(edit self) -> List<Call> {
   calls = copy @calls
   @calls = calls.filter(call => not call.stage.is_last())
   calls
+}
+
+// `before` and `after` are the calls on either side of one step, and `at` picks one of them.
+spec fn is_busy_if_taken(after: [Call], before: [Call], at: Int) -> Bool {
+  if not (0 <= at < before.size == after.size) { return false }
+  if before[at].stage is not :in_street(_, _) { return true }
+  line = before[at].wiring.route(before[at].number)
+  was_in_use = any call in before { call.holds(line) }
+  is_just_taken = any older in 0..at { after[older].holds(line) }
+  (after[at].stage is :busy(_)) == (was_in_use or is_just_taken)
+}
+
+// Whatever calls are under way, six steps end them all.
+pub fn six_steps_are_enough(busy: Exchange) -> Bool {
+  claim result
+
+  var exchange = busy
+  for steps in 0..6 {
+    invariant every call in exchange.calls { steps_left(call.stage) <= 6 - steps }
+
+    _ = exchange.step()
+  }
+
+  exchange.calls.is_empty()
 }
