@@ -23,7 +23,14 @@ pub fn Friendships.has_helped(self, helper: Person) -> Bool {
   @all.any(pair => pair.helper == helper)
 }
 
+pub spec fn Friendships.are_friends(self, one: Person, other: Person) -> Bool {
+  @all.has(Friendship { needer: one, helper: other })
+    or @all.has(Friendship { needer: other, helper: one })
+}
+
 pub fn Friendships.friends_of(self, person: Person) -> List<Person> {
+  claim every other: Person { result.has(other) == @are_friends(person, other) }
+
   @all.filter_map(pair => {
     if pair.needer == person {
       pair.helper

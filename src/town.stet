@@ -1,4 +1,6 @@
 // The town: its people, and the calls that they make. Time passes here only when `tick` is called.
+must not panic
+
 import random
 import ./cast { Person, Subscriber }
 import ./exchange { Call, Exchange, Stage }
@@ -51,6 +53,37 @@ pub type Town {
   last_moved_by: Map<Number, Text> = Map(),
   credits: Map<Friendship, Text> = Map(),
 }
+  claim every call in @exchange.calls { has_ticket(call, @homes, @tickets, @friendships) }
+  // Friends have a number for each other, and somebody has the credit.
+  claim every pair in @friendships.all {
+    @jotted_numbers.has((pair.needer, pair.helper))
+      and @jotted_numbers.has((pair.helper, pair.needer))
+      and @credits.has(pair)
+  }
+
+  // A number that no operator has moved goes where it always did,
+  claim every number: Number {
+    @last_moved_by.has(number) or @exchange.wiring.route(number) == Wiring.straight().route(number)
+  }
+
+  // so if it was taken down for a friend, it still reaches them.
+  claim every (_, friend), number in @jotted_numbers {
+    @last_moved_by.has(number)
+      or @homes.subscriber_on(Wiring.straight().route(number)) == :person(friend)
+  }
+
+// The caller is a person with a ticket, and it names an operator if the call can make a friendship.
+spec fn has_ticket(
+  call: Call,
+  homes: Homes,
+  tickets: Map<Person, Ticket>,
+  friendships: Friendships,
+) -> Bool {
+  :person(caller) = homes.subscriber_on(call.caller) else return false
+  ticket = tickets.get(caller) else return false
+  :person(answerer) = homes.subscriber_on(call.wiring.route(call.number)) else return true
+  ticket.crossed_by is not none or friendships.possible(caller, answerer) is none
+}
 
 // The same seed gives the same town.
 pub fn Town.new(seed: u64) -> Town {
@@ -92,14 +125,23 @@ fn Town.jot_down(edit self, person: Person, friend: Person) {
 pub fn Town.swap(edit self, swap: Swap, operator: Str) {
   before = copy @exchange.wiring
   @exchange.swap(swap)
-  @swaps_made += 1
-  for number in wiring.all_numbers {
+  @swaps_made = @swaps_made.saturating_add(1)
+  for at, number in wiring.all_numbers {
+    invariant every moved, _ in old @last_moved_by { @last_moved_by.has(moved) }
+    invariant every done in wiring.all_numbers[..at] {
+      @last_moved_by.has(done) or @exchange.wiring.route(done) == before.route(done)
+    }
+
     if @exchange.wiring.route(number) != before.route(number) { @last_moved_by[number] = operator }
   }
+
+  proof wiring.every_number_is_listed()
 }
 
 // The operator whose swap sent the call that made this friendship.
 pub fn Town.credit_for(self, pair: Friendship) -> Str {
+  require @friendships.all.has(pair)
+
   @credits.get(pair) else panic("every friendship is credited")
 }
 
@@ -107,7 +149,10 @@ pub fn Town.credit_for(self, pair: Friendship) -> Str {
 
 pub fn Town.tick(edit self) -> List<Event> {
   var events = List<Event>()
-  for call in @exchange.step() {
+  calls = @exchange.step()
+  for call in calls {
+    invariant every each in calls { has_ticket(each, @homes, @tickets, @friendships) }
+
     scene = @scene_of(call)
     events.push(:call(scene))
     if scene.stage.is_last() and @hang_up(scene) is some(pair) {
@@ -123,7 +168,7 @@ pub fn Town.tick(edit self) -> List<Event> {
 
   if @yet_to_call.is_empty() {
     events.push(:morning(@night))
-    @night += 1
+    @night = @night.saturating_add(1)
     @yet_to_call = everyone_shuffled(edit @rng)
   }
 
@@ -146,14 +191,28 @@ pub fn Town.plug_in(edit self, subscriber: Subscriber) -> Scene? {
   @start_call(try subscriber.as_person())
 }
 
-// The caller's line has to be free.
 fn Town.start_call(edit self, caller: Person) -> Scene {
+  proved require not @exchange.calls.any(call => call.holds(@homes.line_of(:person(caller))))
+
   @yet_to_call.retain(person => person != caller)
   errand = @choose_errand(caller)
   number = match errand {
     :trouble => @usual_number(caller)
     :chat(friend) => @jotted_numbers.get((caller, friend)) else panic("friends trade numbers")
   }
+
+  prove if not @last_moved_by.has(number) {
+    @reached_by(number) == match errand {
+      :trouble => cast.usually_rings(caller)
+      :chat(friend) => :person(friend)
+    }
+  }
+
+  prove if not @last_moved_by.has(number) and @reached_by(number) is :person(answerer) {
+    @friendships.possible(caller, answerer) is none
+  }
+
+  prove every other in @exchange.calls { @homes.subscriber_on(other.caller) != :person(caller) }
 
   call =
     @exchange.dial(@homes.line_of(:person(caller)), number) else panic("the caller's line is free")
@@ -163,12 +222,20 @@ fn Town.start_call(edit self, caller: Person) -> Scene {
 
 // A trouble comes first. Once it's over, a person has time for their friends.
 fn Town.choose_errand(edit self, caller: Person) -> Errand {
+  claim (result is :trouble) == (@friendships.helper_of(caller) is none)
+  claim if result is :chat(friend) { @friendships.are_friends(caller, friend) }
+  claim identical(self, Town { ..old self, rng: @rng })
+
   if @friendships.helper_of(caller) is none { return :trouble }
   :chat(@rng.choice(@friendships.friends_of(caller)) else panic("a helper is a friend"))
 }
 
 // Returns the friendship that the call has made.
 fn Town.hang_up(edit self, scene: Scene) -> Friendship? {
+  proved require if scene.answerer is :person(answerer) and scene.crossed_by is none {
+    @friendships.possible(scene.caller, answerer) is none
+  }
+
   // Nobody makes a friend through a busy tone.
   claim if scene.stage is not :talking(_, _) { @friendships.all == old @friendships.all }
 
@@ -176,14 +243,19 @@ fn Town.hang_up(edit self, scene: Scene) -> Friendship? {
   if scene.errand is :chat(friend) and scene.is_astray() { @jot_down(scene.caller, friend) }
 
   if scene.stage is not :talking(_, _) { return none }
-  pair = try @friendships.meet(scene.caller, try scene.answerer.as_person())
+  answerer = try scene.answerer.as_person()
+
+  // The credit and the numbers come first, so that no friendship is ever without them.
+  pair = try @friendships.possible(scene.caller, answerer)
   @credits[pair] = scene.crossed_by else panic("only a swap sends a call to someone new")
   @jot_down(pair.needer, pair.helper)
   @jot_down(pair.helper, pair.needer)
-  pair
+  @friendships.meet(scene.caller, answerer)
 }
 
 fn Town.scene_of(self, call: Call) -> Scene {
+  proved require has_ticket(call, @homes, @tickets, @friendships)
+
   caller = @homes.subscriber_on(call.caller).as_person() else panic("recordings make no calls")
   ticket = @tickets.get(caller) else panic("every call has a ticket")
   line = call.wiring.route(call.number)

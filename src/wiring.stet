@@ -20,6 +20,10 @@ pub Number is Shown {
 pub const all_numbers: List<Number> =
   List.filled_by(27, at => Number { first: at / 9 + 1, second: at / 3 % 3 + 1, third: at % 3 + 1 })
 
+pub proof fn every_number_is_listed() {
+  claim every number: Number { all_numbers.has(number) }
+}
+
 // A switch, named by the digits that lead to it.
 pub type Path = main | district(first: Digit) | street(first: Digit, second: Digit)
 
