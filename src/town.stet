@@ -72,6 +72,10 @@ pub type Town {
       or @homes.subscriber_on(Wiring.straight().route(number)) == :person(friend)
   }
 
+  // Nobody moves house, and only a tick can change who is friends.
+  claim every method { @homes == old @homes }
+  claim every pub method except [tick] { @friendships == old @friendships }
+
 // The caller is a person with a ticket, and it names an operator if the call can make a friendship.
 spec fn has_ticket(
   call: Call,
@@ -87,6 +91,8 @@ spec fn has_ticket(
 
 // The same seed gives the same town.
 pub fn Town.new(seed: u64) -> Town {
+  claim result.friendships.all.is_empty() and result.exchange.calls.is_empty()
+
   var rng = random.new(seed)
   homes = Homes.shuffled(edit rng)
   yet_to_call = everyone_shuffled(edit rng)
@@ -147,10 +153,52 @@ pub fn Town.credit_for(self, pair: Friendship) -> Str {
 
 // ## Calls
 
+// The call has got through, and the next step is its last remark. Returns the people at its ends.
+spec fn last_words_between(call: Call, homes: Homes) -> (Person, Person)? {
+  :talking(callee, remark) = call.stage else return none
+  :person(caller) = homes.subscriber_on(call.caller) else return none
+  :person(answerer) = homes.subscriber_on(callee) else return none
+  if remark + 1 == exchange.last_remark { (caller, answerer) } else { none }
+}
+
+spec fn is_made_by(pair: Friendship, call: Call, homes: Homes) -> Bool {
+  ends = last_words_between(call, homes)
+  ends == (pair.needer, pair.helper) or ends == (pair.helper, pair.needer)
+}
+
+spec fn has_met_needs(call: Call, homes: Homes, friendships: Friendships) -> Bool {
+  (caller, answerer) = last_words_between(call, homes) else return true
+  (answerer.offers != caller.needs or friendships.all.any(pair => pair.needer == caller))
+    and (caller.offers != answerer.needs or friendships.all.any(pair => pair.needer == answerer))
+}
+
 pub fn Town.tick(edit self) -> List<Event> {
+  // New friends are the two ends of a conversation that has just finished.
+  claim every pair in @friendships.all {
+    (old @friendships.all).has(pair)
+      or any call in old @exchange.calls { is_made_by(pair, call, @homes) }
+  }
+
+  // Whenever a conversation finishes, a need that one end can meet for the other is met.
+  claim every call in old @exchange.calls { has_met_needs(call, @homes, @friendships) }
+
+  // Friendships never end.
+  claim (old @friendships.all).is_prefix_of(@friendships.all)
+
   var events = List<Event>()
   calls = @exchange.step()
-  for call in calls {
+  for at, call in calls {
+    invariant @homes == old @homes
+    invariant (old @friendships.all).is_prefix_of(@friendships.all)
+    invariant every pair in @friendships.all {
+      (old @friendships.all).has(pair)
+        or any earlier in old @exchange.calls { is_made_by(pair, earlier, @homes) }
+    }
+
+    invariant every done in 0..at {
+      has_met_needs((old @exchange.calls)[done], @homes, @friendships)
+    }
+
     invariant every each in calls { has_ticket(each, @homes, @tickets, @friendships) }
 
     scene = @scene_of(call)
