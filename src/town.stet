@@ -72,8 +72,9 @@ pub type Town {
       or @homes.subscriber_on(Wiring.straight().route(number)) == :person(friend)
   }
 
-  // Nobody moves house, and only a tick can change who is friends.
+  // Nobody moves house, only a swap changes the wiring, and only a tick changes who is friends.
   claim every method { @homes == old @homes }
+  claim every method except [swap] { @exchange.wiring == old @exchange.wiring }
   claim every pub method except [tick] { @friendships == old @friendships }
 
 // The caller is a person with a ticket, and it names an operator if the call can make a friendship.
@@ -129,6 +130,13 @@ fn Town.jot_down(edit self, person: Person, friend: Person) {
 }
 
 pub fn Town.swap(edit self, swap: Swap, operator: Str) {
+  // The numbers on the two paths trade subscribers, and calls that have been dialed are left alone.
+  claim every number: Number {
+    @reached_by(number) == (old self).reached_by(wiring.counterpart(number, swap))
+  }
+
+  claim @exchange.calls == old @exchange.calls
+
   before = copy @exchange.wiring
   @exchange.swap(swap)
   @swaps_made = @swaps_made.saturating_add(1)
@@ -172,7 +180,20 @@ spec fn has_met_needs(call: Call, homes: Homes, friendships: Friendships) -> Boo
     and (caller.offers != answerer.needs or friendships.all.any(pair => pair.needer == answerer))
 }
 
+// The event shows the call one step later, going where its own copy of the wiring leads.
+spec fn moves_on(event: Event, call: Call, homes: Homes) -> Bool {
+  event is :call(scene)
+    and homes.subscriber_on(call.caller) == :person(scene.caller)
+    and scene.number == call.number
+    and scene.answerer == homes.subscriber_on(call.wiring.route(call.number))
+    and exchange.follows(scene.stage, call.stage)
+}
+
 pub fn Town.tick(edit self) -> List<Event> {
+  claim every call in old @exchange.calls {
+    any event in result { moves_on(event, call, @homes) }
+  }
+
   // New friends are the two ends of a conversation that has just finished.
   claim every pair in @friendships.all {
     (old @friendships.all).has(pair)
@@ -188,7 +209,11 @@ pub fn Town.tick(edit self) -> List<Event> {
   var events = List<Event>()
   calls = @exchange.step()
   for at, call in calls {
-    invariant @homes == old @homes
+    invariant @homes == old @homes and @exchange.wiring == old @exchange.wiring
+    invariant every done in 0..at {
+      any event in events { moves_on(event, (old @exchange.calls)[done], @homes) }
+    }
+
     invariant (old @friendships.all).is_prefix_of(@friendships.all)
     invariant every pair in @friendships.all {
       (old @friendships.all).has(pair)
@@ -241,6 +266,9 @@ pub fn Town.plug_in(edit self, subscriber: Subscriber) -> Scene? {
 
 fn Town.start_call(edit self, caller: Person) -> Scene {
   proved require not @exchange.calls.any(call => call.holds(@homes.line_of(:person(caller))))
+
+  // The call is for whoever the number reaches now.
+  claim result.caller == caller and result.answerer == (old self).reached_by(result.number)
 
   @yet_to_call.retain(person => person != caller)
   errand = @choose_errand(caller)
