@@ -56,6 +56,8 @@ pub fn lamp(scene: Scene) -> Text? {
 }
 
 pub fn good_news(town: Town, pair: Friendship) -> Text {
+  proved require town.friendships.all.has(pair)
+
   """
     *** {pair.needer.title()} and {pair.helper.title()} are friends!
     *** Operator {town.credit_for(pair)} crossed the wires. {progress(town)}

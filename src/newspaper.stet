@@ -18,7 +18,7 @@ pub type Report {
   calls_astray: Int = 0,
   busy_tones: Int = 0,
   swaps: Int = 0,
-  friendships: List<Friendship> = [],
+  pub readonly friendships: List<Friendship> = [],
   mishaps: Map<Person, Scene> = Map(),  // each caller's latest
   chats: Set<Person> = Set(),           // who got through to a friend
 }
@@ -69,6 +69,8 @@ pub fn last_edition(town: Town) -> Edition {
 }
 
 pub fn Report.to_edition(self, town: Town, night: Int, advertiser: Person?) -> Edition {
+  proved require every pair in @friendships { town.friendships.all.has(pair) }
+
   var articles = List<Text>()
   for at, pair in @friendships {
     subhead: Text = if at == 0 { "" } else { "{headline_of(pair)}. " }
@@ -100,6 +102,8 @@ fn Report.headline(self) -> Text {
 fn headline_of(pair: Friendship) -> Text { stories.about(pair.needer.needs).headline }
 
 fn friendship_story(town: Town, pair: Friendship) -> Text {
+  proved require town.friendships.all.has(pair)
+
   story = stories.about(pair.needer.needs)
   "{pair.needer.title()}, who wanted {story.wanted}, was connected in error with "
     + "{pair.helper.title()}, who {story.talent}. They are now firm friends. "

@@ -4,6 +4,7 @@ import shared_state { SharedState, Tx, Visitor }
 import ./board
 import ./cast { Subscriber }
 import ./commands { Command }
+import ./friendships { Friendship }
 import ./guide
 import ./newspaper { Edition, Report }
 import ./notebook { Notebook }
@@ -21,6 +22,8 @@ pub type Office {
   edition: Edition,  // the latest
   pub operators: Operators = Operators(),
 }
+  // The paper reports only friendships that this town has.
+  claim every pair in @report.friendships { @town.friendships.all.has(pair) }
 
 fn Office.visit_tables(edit self, edit visitor: Visitor) { @operators.visit_tables(edit visitor) }
 
@@ -111,7 +114,12 @@ fn Office.start_over(edit self, edit tx: Tx, name: Name) -> Text {
 // The town stands still while nobody is on duty, so that nobody misses anything.
 pub fn Office.tick(edit self, edit tx: Tx) {
   if @operators.is_empty() { return }
-  for event in @town.tick() {
+  events = @town.tick()
+  for event in events {
+    invariant every pair: Friendship {
+      not events.has(:friendship(pair)) or @town.friendships.all.has(pair)
+    }
+
     match event {
       :call(scene) => {
         @report.note_call(scene)

@@ -154,7 +154,7 @@ pub fn Town.swap(edit self, swap: Swap, operator: Str) {
 
 // The operator whose swap sent the call that made this friendship.
 pub fn Town.credit_for(self, pair: Friendship) -> Str {
-  require @friendships.all.has(pair)
+  proved require @friendships.all.has(pair)
 
   @credits.get(pair) else panic("every friendship is credited")
 }
@@ -206,6 +206,12 @@ pub fn Town.tick(edit self) -> List<Event> {
   // Friendships never end.
   claim (old @friendships.all).is_prefix_of(@friendships.all)
 
+  // Just the new ones are announced.
+  claim every pair: Friendship {
+    result.has(:friendship(pair))
+      == (@friendships.all.has(pair) and not (old @friendships.all).has(pair))
+  }
+
   var events = List<Event>()
   calls = @exchange.step()
   for at, call in calls {
@@ -215,6 +221,11 @@ pub fn Town.tick(edit self) -> List<Event> {
     }
 
     invariant (old @friendships.all).is_prefix_of(@friendships.all)
+    invariant every pair: Friendship {
+      events.has(:friendship(pair))
+        == (@friendships.all.has(pair) and not (old @friendships.all).has(pair))
+    }
+
     invariant every pair in @friendships.all {
       (old @friendships.all).has(pair)
         or any earlier in old @exchange.calls { is_made_by(pair, earlier, @homes) }
