@@ -1,4 +1,6 @@
 // The switchboard, which shows the wiring as it stands and the calls that go through it.
+must not panic
+
 import unicode
 import ./cast { Person }
 import ./friendships { Friendship }

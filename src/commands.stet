@@ -1,4 +1,6 @@
 // What a player can type.
+must not panic
+
 import ./cast { Subscriber }
 import ./wiring { Digit, Number, Path, Swap }
 

@@ -53,7 +53,7 @@ pub type Call {
   // A line can't be both ends of a call.
   claim if @stage is :talking(callee, _) { callee != @caller }
 
-spec fn is_on_the_way(stage: Stage, to: Line) -> Bool {
+pub spec fn is_on_the_way(stage: Stage, to: Line) -> Bool {
   match stage {
     :lifted => true
     :in_district(district) => district == to.district

@@ -16,6 +16,10 @@ pub type Friendships { pub readonly all: List<Friendship> = [] }  // oldest firs
 pub fn Friendships.new() -> Friendships { Friendships {} }
 
 pub fn Friendships.helper_of(self, needer: Person) -> Person? {
+  claim every helper: Person {
+    (result == helper) == @all.has(Friendship { needer, helper })
+  }
+
   @all.first_where(pair => pair.needer == needer)?.helper
 }
 

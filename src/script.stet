@@ -1,4 +1,6 @@
 // What an operator hears on a call. Each stage of the call adds a line or two.
+must not panic
+
 import unicode/wrapping
 import ./cast { Person, Subscriber }
 import ./exchange { Stage }
@@ -19,6 +21,8 @@ pub fn latest(scene: Scene) -> Passage { passage_at(scene, scene.stage) }
 
 // The call from its beginning, for someone who has only just plugged in.
 pub fn so_far(scene: Scene) -> List<Passage> {
+  proved require exchange.is_on_the_way(scene.stage, scene.line)
+
   line = scene.line
   var stages: List<Stage> = [
     :lifted,

@@ -271,6 +271,15 @@ fn Town.call_with(self, subscriber: Subscriber) -> Scene? {
 // Returns the call that's on a subscriber's line. If there's none, the click of the operator's plug
 // reminds a person to make theirs, so that players needn't wait for it.
 pub fn Town.plug_in(edit self, subscriber: Subscriber) -> Scene? {
+  // It's that subscriber's call, and only a recording can be without one.
+  claim if result is some(scene) {
+    subscriber == :person(scene.caller)
+      or (scene.answerer == subscriber and scene.stage is :talking(_, _))
+  }
+
+  claim if subscriber is :person(_) { result is not none }
+  claim if result is some(scene) { exchange.is_on_the_way(scene.stage, scene.line) }
+
   if @call_with(subscriber) is some(scene) { return scene }
   @start_call(try subscriber.as_person())
 }
