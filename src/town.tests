@@ -17,6 +17,15 @@ test "left alone, everyone rings their usual wrong number once a night" (seed: u
   expect town.night == 2
 }
 
+test "a call that a listener prompts is that person's call for the night" (seed: u64) {
+  var town = Town(seed)
+  _ = town.tick()
+  caller = town.yet_to_call.last() else panic("the night has only begun")
+  _ = town.plug_in(:person(caller))
+  calls = town.calls_until_morning()
+  expect calls.size == 22 and calls.all(scene => scene.caller != caller)
+}
+
 test "people go on dialing the same number after it's been redirected" {
   var town = Town(1)
   town.swap(Swap { at: :street(2, 3), one: 1, other: 2 }, "Ann")
@@ -102,6 +111,25 @@ test "a friend's call that goes astray can make another friendship" {
   expect town.friendships.friends_of(:bram) == [:odile, :ida]
 }
 
+test "someone with two friends rings each of them" {
+  var town = Town(1)
+  town.introduce(:bram, :odile)
+  town.introduce(:ida, :bram)
+  var errands = Set<Errand>()
+  for _ in 0..10 {
+    for scene in town.calls_until_morning() {
+      if scene.caller == :bram { errands.add(scene.errand) }
+    }
+  }
+
+  expect errands == Set.of([Errand.chat(:odile), Errand.chat(:ida)])
+}
+
+test "each new town is laid out afresh" {
+  var first = Town(1), second = first.successor()
+  expect second.homes != first.homes and second.successor().homes != second.homes
+}
+
 test "the credit goes to whoever last moved the number before it was dialed" {
   var town = Town(1)
   town.swap(Swap { at: :street(2, 3), one: 1, other: 3 }, "Ann")
@@ -111,4 +139,122 @@ test "the credit goes to whoever last moved the number before it was dialed" {
   town.swap(Swap { at: :main, one: 1, other: 2 }, "Di")
   for _ in 0..6 { _ = town.tick() }
   expect town.credit_for(Friendship { needer: :bram, helper: :odile }) == "Bob"
+}
+
+// ## The town against a plain model of NOTES.md
+
+data Dialed { answerer: Subscriber, friend: Person?, crossed_by: Text? }
+
+// Numbers are text here, and there are no lines or switches.
+type Model {
+  printed: Map<Text, Subscriber>,
+  directory: Map<Text, Subscriber>,
+  moved_by: Map<Text, Text> = Map(),
+  taken_down: Map<(Person, Person), Text> = Map(),
+  calls: Map<Person, Dialed> = Map(),
+  credits: Map<Friendship, Text> = Map(),  // oldest first
+}
+
+fn Model.swap(edit self, swap: Swap, operator: Str) {
+  [one, _, other] = "{swap}".words().map(word => Text(word)) else panic("a swap has three words")
+  before = copy @directory
+  for number, subscriber in before {
+    if number.strip_prefix(one) is some(rest) { @directory["{other}{rest}"] = subscriber }
+    if number.strip_prefix(other) is some(rest) { @directory["{one}{rest}"] = subscriber }
+  }
+
+  for number, subscriber in before {
+    if @directory[number] != subscriber { @moved_by[number] = operator }
+  }
+}
+
+fn Model.is_helped(self, person: Person) -> Bool {
+  @credits.any((pair, _) => pair.needer == person)
+}
+
+fn Model.take_down(edit self, person: Person, friend: Person) {
+  for number, subscriber in @directory {
+    if subscriber == :person(friend) { @taken_down[(person, friend)] = number }
+  }
+}
+
+fn Model.dial(edit self, scene: Scene) {
+  number = "{scene.number}"
+  friend: Person? = if scene.errand is :chat(person) { person } else { none }
+  expect (friend is not none) == @is_helped(scene.caller)
+  if friend is some(person) {
+    expect @taken_down.get((scene.caller, person)) == number
+  } else {
+    expect @printed[number] == cast.usually_rings(scene.caller)
+  }
+
+  @calls[scene.caller] = Dialed {
+    answerer: @directory[number],
+    friend,
+    crossed_by: @moved_by.get(number),
+  }
+}
+
+fn Model.hear(edit self, scene: Scene) {
+  if not @calls.has(scene.caller) { @dial(scene) }
+  call = copy @calls[scene.caller]
+  expect scene.answerer == call.answerer
+  if scene.stage is not :busy(_) | :talking(_, 3) { return }
+
+  @calls.swap_remove(scene.caller)
+  if call.friend is some(friend) and call.answerer != :person(friend) {
+    @take_down(scene.caller, friend)
+  }
+
+  if scene.stage is :busy(_) { return }
+  :person(answerer) = call.answerer else return
+  for (needer, helper) in [(scene.caller, answerer), (answerer, scene.caller)] {
+    if helper.offers == needer.needs and not @is_helped(needer) {
+      @credits[Friendship { needer, helper }] = call.crossed_by else "nobody"
+      @take_down(needer, helper)
+      @take_down(helper, needer)
+    }
+  }
+}
+
+// Each of these is helped by the next. With so few, their calls and friendships often overlap.
+const regulars: [Person; 5] = [:ida, :bram, :odile, :felix, :greta]
+
+type Regular = Int where 0 <= it <= 3
+type Ticks = Int where 1 <= it <= 8
+type Move = swap(Swap) | send_to_helper(Regular) | listen(Regular) | wait(Ticks)
+
+// Makes a move in both, and compares them.
+fn Model.play(edit self, edit town: Town, move: Move, operator: Str) {
+  match move {
+    :swap(swap) => {
+      town.swap(swap, operator)
+      @swap(swap, operator)
+    }
+    :send_to_helper(at) => {
+      line = town.homes.line_of(:person(regulars[at + 1]))
+      for swap in town.exchange.wiring.swaps_to_send(town.usual_number(regulars[at]), line) {
+        @play(edit town, :swap(swap), operator)
+      }
+    }
+    :listen(at) => @hear(town.plug_in(:person(regulars[at])) else panic("a person has a call"))
+    :wait(ticks) => for _ in 0..ticks {
+      for event in town.tick() {
+        if event is :call(scene) { @hear(scene) }
+      }
+    }
+  }
+
+  expect town.friendships.all == @credits.keys()
+  for pair, credit in @credits { expect town.credit_for(pair) == credit }
+}
+
+test "calls, friendships and credit agree with a plain model" (seed: u64, moves: List<Move>) {
+  var town = Town(seed)
+  printed = Map.of(wiring.all_numbers, number => ("{number}", town.reached_by(number)))
+  var model = Model { printed, directory: printed }
+  for at, move in moves { model.play(edit town, move, "Operator{at}") }
+
+  // A night lets everyone act on what the moves have left them.
+  for _ in 0..20 { model.play(edit town, :wait(8), "") }
 }
