@@ -301,9 +301,46 @@ test "a line that's too long ends only that player's connection" {
     sign_in("ann")
     expect send("ann", "who".pad_end(256)) == "On duty: Ann.\n"
     expect write_bytes("ann", [0xff, 0, '\n'], 1s).bytes() == "That isn't a command. Type: help\n"
-    expect send("ann", "who".pad_end(300)) == "That line is too long.\n"
+    expect send("ann", "who".pad_end(each(257, 300))) == "That line is too long.\n"
     sign_in("bob")
     expect send("bob", "who") == "On duty: Bob.\n"
+  })
+}
+
+fn is_closed(connection: Str) -> Bool { write_bytes(connection, "", 100ms).is_closed() }
+
+test "a caller has five minutes to give a free name, whatever else they send" {
+  chatter = each("", "a", "ann\n")
+  with_server(() => {
+    sign_in("ann")
+    _ = receive("stranger")
+    wait(290s)
+    expect not write_bytes("stranger", chatter, 1s).is_closed()
+    wait(20s)
+    expect is_closed("stranger")
+  })
+}
+
+test "a player who only watches keeps their stool" {
+  with_server(() => {
+    sign_in("ann")
+    _ = send("ann", "quiet")
+    wait(20m)
+    _ = receive("ann")
+    expect send("ann", "who") == "On duty: Ann.\n"
+  })
+}
+
+test "a player who takes nothing that's sent for a minute is disconnected" {
+  with_server(() => {
+    sign_in("ann")
+    sign_in("bob")
+    _ = send("ann", "quiet")
+    for _ in 0..4 { _ = send("ann", "swap 211 212\n".repeat(600)) }
+    wait(45s)
+    expect send("ann", "who").ends_with("On duty: Ann, Bob.\n")
+    wait(30s)
+    expect receive("ann") == "Operator Bob goes home.\n"
   })
 }
 
@@ -314,5 +351,6 @@ test "a shutdown doesn't wait for an idle player" {
     send_sigterm()
     expect since.exit_codes() == [0]
     expect checkpoint().at - since.at < 1000
+    expect receive("ann") == "The exchange is closing. Good night.\n"
   })
 }

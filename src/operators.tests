@@ -1,4 +1,5 @@
 expect parse_name(" aNN2 ") == "Ann2"
+expect parse_name("abcdefghijklmnop") == "Abcdefghijklmnop"
 expect parse_name(each("", "ann bob", "é", "a\u{1b}c", "abcdefghijklmnopq")) is none
 
 test "an operator who falls behind is told so once, and still gets replies" {

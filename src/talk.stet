@@ -1,6 +1,7 @@
 // Handles one player's connection.
 import net
 import shared_state
+import tasks
 import server/listener
 import ./commands
 import ./office { Shared }
@@ -8,6 +9,7 @@ import ./operators { Name }
 
 const max_line_size = 256
 const max_players = 200
+const time_to_sign_in = 5m
 
 const greeting = """
   THE FORTUNATE WRONG NUMBER
@@ -20,7 +22,7 @@ pub const options: listener.Options = listener.Options {
   max_connections: max_players,
   files_per_connection: 0,
   memory_per_connection: 128 << 10,
-  idle_timeout: 5m,
+  idle_timeout: time_to_sign_in,
   read_timeout: 5m,
   shutdown_timeout: 4s,
 }
@@ -33,7 +35,8 @@ fn leave(name: Name) {
 }
 
 pub fn handle_connection(edit connection: listener.Connection) {
-  stool = sign_in(edit connection) else return
+  // The listener's own timeouts start again at each byte, so they alone would never end a trickle.
+  stool = tasks.limit_waits(time_to_sign_in, () => sign_in(edit connection)) else return
   connection.idle_timeout = forever  // A player may only watch. TCP keepalive drops a dead one.
   loop {
     send_output(edit connection, stool.name)
