@@ -1,3 +1,5 @@
+import ./helpers { busy, goodbye, hello, scene }
+
 import ./wiring { Swap }
 
 test "the board shows who each number reaches now" {
@@ -15,4 +17,14 @@ test "the board shows who each number reaches now" {
                 32 Rope Walk      321 Tilly    322 Greta  323 Cleo
                 33 Gull Lane      331 Una      332 Ida    333 Lionel
     """
+}
+
+test "a lamp says once how a friend's call has gone" {
+  expect lamp(scene(:bram, :chat(:odile), :person(:odile), hello))
+    == "* Bram the baker dials 123 for a chat with Odile."
+  expect lamp(scene(:bram, :chat(:odile), :person(:hugo), hello))
+    == "* Bram the baker dials 123 for Odile, but gets Hugo."
+  expect lamp(scene(:bram, :chat(:odile), :person(:odile), busy))
+    == "* Bram the baker dials 123 and gets the busy tone."
+  expect lamp(scene(:bram, :chat(:odile), :person(:odile), goodbye)) is none
 }

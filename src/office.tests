@@ -73,3 +73,81 @@ test "a town can be started over once it's happy, and not before" {
   expect office.send(:notes).starts_with("There are no leads")
   expect office.pass(130).lines().all(row => row.starts_with("* ") or row.contains("Bugle"))
 }
+
+// Runs a command as it's typed.
+fn Office.type_in(edit self, line: Str) -> Text { @send(commands.parse(line)) }
+
+test "starting over is announced, and the souvenir counts the swaps" {
+  var office = office_with_ann(1), tx = Tx.for_test()
+  expect office.join(edit tx, "Bob")
+  office.mend_every_trouble()
+  expect office.send(:paper).words().list().join(" ").contains("It took 72 swaps.")
+  _ = office.operators.take_output("Bob")
+
+  _ = office.type_in("again")
+  expect office.operators.take_output("Bob") == """
+    Operator Ann straightens the wires, and starts over.
+    The Bugle is out: TOWN STILL DIALING WRONG NUMBERS. (Type: paper)
+
+    """
+}
+
+test "a call waits where it was while nobody is signed in" {
+  var office = office_with_ann(1), tx = Tx.for_test()
+  _ = office.type_in("swap 231 232")
+  _ = office.type_in("listen bram")
+  _ = office.pass(4)
+  so_far = office.type_in("listen bram")
+
+  office.leave(edit tx, "Ann")
+  for _ in 0..200 { office.tick(edit tx) }
+  expect office.join(edit tx, "Ann")
+  _ = office.operators.take_output("Ann")
+  expect office.type_in("listen bram") == so_far
+}
+
+test "someone who rings their own number gets the busy tone, and the listener their lamps back" {
+  var office = office_with_ann(1)
+  for line in ["swap 2 3", "swap 23 21", "swap 231 233"] { _ = office.type_in(line) }
+  expect office.type_in("trace 231").ends_with("Bram the baker.\n")
+
+  _ = office.type_in("listen bram")
+  expect office.pass(3).ends_with("  1 ... busy. That's Bram's own telephone!\n")
+  expect office.pass(10).starts_with("* ")
+}
+
+test "quiet turns the lamps off, and then on again" {
+  var office = office_with_ann(1)
+  expect office.type_in("quiet").ends_with("Your lamps are off.\n")
+  expect office.pass(10) == ""
+  expect office.type_in("quiet") == "Your lamps are on.\n"
+  expect office.pass(10).starts_with("* ")
+}
+
+test "what a late listener is told goes in the notebook" {
+  var office = office_with_ann(1)
+  _ = office.town.plug_in(:person(:ida))
+  _ = office.pass(5)
+  expect office.send(:notes).starts_with("There are no leads")
+
+  _ = office.type_in("listen ida")
+  notes = office.send(:notes)
+  expect notes.contains("small eaters of books") and notes.contains("sonnets")
+}
+
+test "a talent leaves the notebook once it has helped" {
+  var office = office_with_ann(1)
+  _ = office.send(:paper)
+  expect office.send(:notes).contains("Odile")
+
+  for line in ["swap 231 232", "listen bram"] { _ = office.type_in(line) }
+  expect office.pass(6).contains("are friends")
+  expect office.send(:notes).starts_with("There are no leads")
+}
+
+test "the small ad is from the person that an overheard caller needs" {
+  var office = office_with_ann(1)
+  _ = office.type_in("listen ida")
+  expect office.pass(130).contains("The Bugle is out")
+  expect office.send(:paper).contains("SMALL ADS. Bram the baker has six kittens")
+}

@@ -1,5 +1,5 @@
+import ./helpers
 import ./town { Errand }
-import ./wiring { Line, Number }
 
 fn transcript(
   caller: Person,
@@ -7,19 +7,7 @@ fn transcript(
   answerer: Subscriber,
   friendship: Friendship?,
 ) -> Text {
-  line = Line { district: 0, street: 1, house: 2 }
-  number = Number { first: 1, second: 2, third: 3 }
-  scene = Scene {
-    caller,
-    errand,
-    number,
-    stage: :talking(line, 3),
-    line,
-    answerer,
-    friendship,
-    crossed_by: none,
-  }
-
+  scene = helpers.scene(caller, errand, answerer, helpers.goodbye, friendship)
   so_far(scene).map(passage => passage.text).join("\n")
 }
 
@@ -46,4 +34,10 @@ test "every wrong number fits a terminal" {
       expect heard.is_ascii() and heard.lines().all(row => row.size < 80)
     }
   }
+}
+
+test "nobody answers a call that gets the busy tone" {
+  heard = so_far(helpers.scene(:bram, :trouble, :person(:odile), helpers.busy))
+  expect heard.size == 4 and heard.all(passage => passage.clue is none)
+  expect heard[3].text == "  3 ... busy. The line to Odile the lighthouse keeper is in use."
 }
