@@ -321,6 +321,17 @@ test "a caller has five minutes to give a free name, whatever else they send" {
   })
 }
 
+test "half a command is dropped with its connection after five minutes" {
+  with_server(() => {
+    sign_in("ann")
+    _ = write_bytes("ann", "wh", 1s)
+    wait(290s)
+    expect not is_closed("ann")
+    wait(20s)
+    expect is_closed("ann")
+  })
+}
+
 test "a player who only watches keeps their stool" {
   with_server(() => {
     sign_in("ann")

@@ -72,10 +72,13 @@ pub type Town {
       or @homes.subscriber_on(Wiring.straight().route(number)) == :person(friend)
   }
 
-  // Nobody moves house, only a swap changes the wiring, and only a tick changes who is friends.
+  // Nobody moves house, only a swap changes the wiring, and only a tick moves a call on or
+  // changes who is friends.
   claim every method { @homes == old @homes }
   claim every method except [swap] { @exchange.wiring == old @exchange.wiring }
-  claim every pub method except [tick] { @friendships == old @friendships }
+  claim every pub method except [tick] {
+    (old @exchange.calls).is_prefix_of(@exchange.calls) and @friendships == old @friendships
+  }
 
 // The caller is a person with a ticket, and it names an operator if the call can make a friendship.
 spec fn has_ticket(
@@ -189,7 +192,18 @@ spec fn moves_on(event: Event, call: Call, homes: Homes) -> Bool {
     and exchange.follows(scene.stage, call.stage)
 }
 
+// A call that's shown, and isn't over, is still in the exchange at just that stage.
+spec fn is_up_to_date(event: Event, calls: [Call], homes: Homes) -> Bool {
+  :call(scene) = event else return true
+  scene.stage.is_last() or any call in calls {
+    homes.subscriber_on(call.caller) == :person(scene.caller)
+      and call.stage == scene.stage
+      and homes.subscriber_on(call.wiring.route(call.number)) == scene.answerer
+  }
+}
+
 pub fn Town.tick(edit self) -> List<Event> {
+  claim every event in result { is_up_to_date(event, @exchange.calls, @homes) }
   claim every call in old @exchange.calls {
     any event in result { moves_on(event, call, @homes) }
   }
@@ -216,6 +230,8 @@ pub fn Town.tick(edit self) -> List<Event> {
   calls = @exchange.step()
   for at, call in calls {
     invariant @homes == old @homes and @exchange.wiring == old @exchange.wiring
+    invariant @exchange.calls == calls.filter(each => not each.stage.is_last())
+    invariant every event in events { is_up_to_date(event, @exchange.calls, @homes) }
     invariant every done in 0..at {
       any event in events { moves_on(event, (old @exchange.calls)[done], @homes) }
     }
