@@ -160,7 +160,6 @@ pub fn Exchange.step(edit self) -> List<Call> {
   claim @wiring == old @wiring
 
   for at in 0..@calls.size {
-    invariant @calls.size == old @calls.size and @wiring == old @wiring
     invariant every other in 0..@calls.size { is_same_call(@calls[other], (old @calls)[other]) }
     invariant every other in 0..at { follows(@calls[other].stage, (old @calls)[other].stage) }
     invariant every other in 0..at { is_busy_if_taken(@calls, old @calls, other) }
