@@ -151,3 +151,22 @@ test "the small ad is from the person that an overheard caller needs" {
   expect office.pass(130).contains("The Bugle is out")
   expect office.send(:paper).contains("SMALL ADS. Bram the baker has six kittens")
 }
+
+test "the paper waits for the night's last call to end" {
+  var office = office_with_ann(1)
+  _ = office.type_in("swap 33 32")
+  expect office.type_in("trace 333").ends_with("Jasper the tailor.\n")
+
+  // Kit is the last to dial on this town's first night, and Jasper is the one he needs.
+  expect office.pass(130).contains("Kit the chimney sweep and Jasper the tailor are friends")
+  paper = office.send(:paper)
+  expect paper.contains("after night 1") and paper.contains("SWEEP WEDS IN WHITE")
+  expect paper.contains("Of 24 calls")
+}
+
+test "the paper waits for calls that were all prompted at once" {
+  var office = office_with_ann(1)
+  for person in Person.all { _ = office.send(:listen(:person(person))) }
+  expect office.pass(12).contains("The Bugle is out")
+  expect office.send(:paper).contains("Of 24 calls")
+}
