@@ -26,6 +26,36 @@ test "a call that a listener prompts is that person's call for the night" (seed:
   expect calls.size == 22 and calls.all(scene => scene.caller != caller)
 }
 
+// `prompts` says who is listened to before each step, and repeats, so the lines may never be quiet.
+test "morning comes soon after everyone has finished a call, and never before" (
+  seed: u64,
+  swaps: List<Swap>,
+  prompts: List<List<Person>>,
+) {
+  var town = Town(seed), finished = Set<Person>(), steps_waited = 0, mornings = 0
+  for swap in swaps { town.swap(swap, "Ann") }
+
+  for step in 0..300 {
+    if not prompts.is_empty() {
+      for person in prompts[step % prompts.size] { _ = town.plug_in(:person(person)) }
+    }
+
+    for event in town.tick() {
+      if event is :call(scene) and scene.stage.is_last() { finished.add(scene.caller) }
+      if event is :morning(_) {
+        expect finished.size == 24
+        finished = Set()
+        mornings += 1
+      }
+    }
+
+    steps_waited = if finished.size == 24 { steps_waited + 1 } else { 0 }
+    expect steps_waited < 5
+  }
+
+  expect mornings >= 2
+}
+
 test "people go on dialing the same number after it's been redirected" {
   var town = Town(1)
   town.swap(Swap { at: :street(2, 3), one: 1, other: 2 }, "Ann")
