@@ -15,7 +15,8 @@
 
 ## Other rules that a player would notice
 - The town stands still while nobody is signed in.
-- Each person makes a call each night, unless a listener has already prompted one. Someone dials every five steps, and the paper comes out when all have had their turn.
+- Each person makes a call each night, unless a listener has already prompted one. Someone dials every five steps, and the paper comes out when all have finished a call.
+- A call belongs to the night in which it ends. So a second call that's still going at dawn is that person's call for the next night, and is in the next paper.
 - Listening to an idle person makes them call at once. Recordings never call, and offer nothing.
 - A person in trouble always dials the same number. Once they're helped, they ring one of their friends instead.
 - New friends each take down the number that reaches the other as they hang up. If a swap came during their call, that may not be the number that was dialed.

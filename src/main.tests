@@ -238,7 +238,7 @@ test "the paper reports the night's results, and its small ad is a lead" {
 
       SOCIETY. Heard laughing on the telephone with friends: Bram.
 
-      AT THE EXCHANGE. Of 24 calls, 6 went astray and 1 got the busy tone.
+      AT THE EXCHANGE. Of 25 calls, 6 went astray and 1 got the busy tone.
       Engineers found 2 swaps in the wiring, and blame mice.
 
       SMALL ADS. Amos the ferryman dreams in Portuguese. Nobody ever asks.

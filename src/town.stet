@@ -46,7 +46,7 @@ pub type Town {
   night: Int = 1,
   homes: Homes,
   rng: random.Rng,
-  yet_to_call: List<Person>,  // tonight, in order
+  yet_to_call: List<Person>,  // who hasn't finished a call tonight, in order
   ticks_to_next_call: Size = 0,
   tickets: Map<Person, Ticket> = Map(),                   // of each person's latest call
   jotted_numbers: Map<(Person, Person), Number> = Map(),  // what one friend has down for another
@@ -306,7 +306,6 @@ fn Town.start_call(edit self, caller: Person) -> Scene {
   // The call is for whoever the number reaches now.
   claim result.caller == caller and result.answerer == (old self).reached_by(result.number)
 
-  @yet_to_call.retain(person => person != caller)
   errand = @choose_errand(caller)
   number = match errand {
     :trouble => @usual_number(caller)
@@ -350,6 +349,8 @@ fn Town.hang_up(edit self, scene: Scene) -> Friendship? {
 
   // Nobody makes a friend through a busy tone.
   claim if scene.stage is not :talking(_, _) { @friendships.all == old @friendships.all }
+
+  @yet_to_call.retain(person => person != scene.caller)
 
   // Someone who misses a friend finds out the new number, so no swap parts them for good.
   if scene.errand is :chat(friend) and scene.is_astray() { @jot_down(scene.caller, friend) }
