@@ -170,3 +170,10 @@ test "the paper waits for calls that were all prompted at once" {
   expect office.pass(12).contains("The Bugle is out")
   expect office.send(:paper).contains("Of 24 calls")
 }
+
+test "the souvenir tells the story of the last friendship" {
+  var office = office_with_ann(1)
+  office.mend_every_trouble()
+  expect office.town.friendships.all.last() == Friendship { needer: :wilf, helper: :kit }
+  expect office.send(:paper).words().list().join(" ").contains("Wilf the fire chief, who wanted")
+}
