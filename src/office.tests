@@ -1,4 +1,5 @@
 import ./cast { Person }
+import ./stories
 
 // Runs a command for Ann, and returns all that she has been sent.
 fn Office.send(edit self, command: Command) -> Text {
@@ -20,22 +21,37 @@ fn office_with_ann(seed: u64) -> Office {
   office
 }
 
-// Sends each caller to their helper, and listens until they get through.
-fn Office.mend_every_trouble(edit self) {
-  for needer in Person.all {
-    helper = Person.all.first_where(person => person.offers == needer.needs) else panic("no helper")
-    wiring = copy @town.exchange.wiring
-    line = wiring.route(@town.number_of(helper))
-    for swap in wiring.swaps_to_send(@town.usual_number(needer), line) { _ = @send(:swap(swap)) }
-
-    for _ in 0..20 {
-      if @town.friendships.helper_of(needer) is not none { break }
-      _ = @send(:listen(:person(needer)))
-      _ = @pass(6)
-    }
-
-    expect @town.friendships.helper_of(needer) == helper
+// Returns the papers that come out meanwhile.
+fn Office.collect_papers(edit self, ticks: Int) -> Text {
+  var papers = ""
+  for _ in 0..ticks {
+    if @pass(1).contains("The Bugle is out") { papers.add("{@edition.text}\n") }
   }
+
+  papers
+}
+
+// Sends a caller to their helper, and listens until they get through. Returns the papers that come
+// out meanwhile.
+fn Office.mend(edit self, needer: Person) -> Text {
+  helper = Person.all.first_where(person => person.offers == needer.needs) else panic("no helper")
+  wiring = copy @town.exchange.wiring
+  line = wiring.route(@town.number_of(helper))
+  for swap in wiring.swaps_to_send(@town.usual_number(needer), line) { _ = @send(:swap(swap)) }
+
+  var papers = ""
+  for _ in 0..20 {
+    if @town.friendships.helper_of(needer) is not none { break }
+    _ = @send(:listen(:person(needer)))
+    papers.add(@collect_papers(6))
+  }
+
+  expect @town.friendships.helper_of(needer) == helper
+  papers
+}
+
+fn Office.mend_every_trouble(edit self) {
+  for needer in Person.all { _ = @mend(needer) }
 }
 
 type Move = command(Command) | wait(ticks: Ticks)
@@ -54,6 +70,24 @@ test "whatever players have done, the town can be finished" (seed: u64, moves: L
 
   office.mend_every_trouble()
   expect office.send(:paper).contains("Souvenir edition")
+}
+
+// `first` says whose troubles are mended first, and how long the player rests after each.
+test "each friendship's story is printed exactly once" (seed: u64, first: List<(Person, Ticks)>) {
+  var office = office_with_ann(seed), papers = ""
+  for (needer, ticks) in first {
+    papers.add(office.mend(needer))
+    papers.add(office.collect_papers(ticks))
+  }
+
+  for needer in Person.all { papers.add(office.mend(needer)) }
+  papers.add(office.collect_papers(130))
+
+  printed = papers.words().list().join(" ")
+  for needer in Person.all {
+    expect printed.count("{needer.title()}, who wanted") == 1
+    expect printed.count(stories.about(needer.needs).headline) == 1
+  }
 }
 
 test "a town can be started over once it's happy, and not before" {
