@@ -26,7 +26,7 @@
 - The credit for a friendship goes to the operator who last moved the number before it was dialed.
 - All players share one notebook. It has only what someone has overheard or read in a small ad, and leaves out what's settled.
 - A player isn't shown lamps while listening to a call.
-- Only the latest paper is kept. Once the town is happy, its souvenir edition stays until someone types `again`.
+- Only the latest paper is kept. Once the town is happy, its souvenir edition has the stories of the last night's friendships, and stays until someone types `again`.
 - A name is 1 to 16 ASCII letters or digits, whatever their case, and is free again when its player leaves.
 - A connection is closed for a first line that isn't a name, five minutes without a free name (whatever else it sends), a line that's left half typed for five minutes, or a line of over 256 bytes. There's room for 200 players.
 - A player who stops reading misses news, and is told so. They're disconnected if nothing can be sent to them for a minute.

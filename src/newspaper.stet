@@ -53,7 +53,10 @@ pub fn first_edition(town: Town) -> Edition {
   print(town, "Welcome edition", "TOWN STILL DIALING WRONG NUMBERS", [story], :odile)
 }
 
-pub fn last_edition(town: Town) -> Edition {
+// No morning edition follows this one, so it has the friendships that are still to be reported.
+pub fn Report.to_last_edition(self, town: Town) -> Edition {
+  proved require every pair in @friendships { town.friendships.all.has(pair) }
+
   story = "For the first time on record, nobody in Muddlecombe has anything to complain about. "
     + "Each of us has been helped by one neighbor and has helped another, and the Bugle's "
     + "inquiries show that this joins the whole town in a single ring. It took "
@@ -65,7 +68,14 @@ pub fn last_edition(town: Town) -> Edition {
     tally.entry_list().sorted_by(entry => -entry.value).map(entry => "{entry.key} ({entry.value})")
   thanks = "WITH THANKS to the worst operators that a town ever had: {honors.join(", ")}."
   notice = "NOTICE. To start over, with everyone in new homes, type: again"
-  print(town, "Souvenir edition", "NO SUCH THING AS A WRONG NUMBER", [story, thanks, notice], none)
+
+  var articles: List<Text> = [story]
+  for pair in @friendships {
+    articles.push("{headline_of(pair)}. {friendship_story(town, pair)}")
+  }
+
+  articles.extend([thanks, notice])
+  print(town, "Souvenir edition", "NO SUCH THING AS A WRONG NUMBER", articles, none)
 }
 
 pub fn Report.to_edition(self, town: Town, night: Int, advertiser: Person?) -> Edition {

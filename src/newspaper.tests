@@ -59,5 +59,6 @@ test "each of a night's friendships gets its story" {
 }
 
 test "the souvenir thanks the busiest operator first" {
-  expect unwrapped(last_edition(town_with_three_friendships())).contains(": Bob (2), Ann (1).")
+  souvenir = Report().to_last_edition(town_with_three_friendships())
+  expect unwrapped(souvenir).contains(": Bob (2), Ann (1).")
 }

@@ -129,7 +129,7 @@ pub fn Office.tick(edit self, edit tx: Tx) {
         @report.note_friendship(pair)
         @operators.tell_all(edit tx, board.good_news(@town, pair))
       }
-      :happy_ending => @publish(edit tx, newspaper.last_edition(@town))
+      :happy_ending => @publish(edit tx, @report.to_last_edition(@town))
       :morning(night) => {
         if @town.is_happy() { continue }  // The souvenir edition stays on the desk.
         @publish(edit tx, @report.to_edition(@town, night, @notebook.best_lead(@town)))
