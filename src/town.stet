@@ -296,6 +296,11 @@ pub fn Town.plug_in(edit self, subscriber: Subscriber) -> Scene? {
   claim if subscriber is :person(_) { result is not none }
   claim if result is some(scene) { exchange.is_on_the_way(scene.stage, scene.line) }
 
+  // The call is really in the exchange, and isn't over.
+  claim if result is some(scene) {
+    not scene.stage.is_last() and is_up_to_date(:call(scene), @exchange.calls, @homes)
+  }
+
   if @call_with(subscriber) is some(scene) { return scene }
   @start_call(try subscriber.as_person())
 }
