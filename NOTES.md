@@ -4,6 +4,8 @@
 - **What's a line?** It's taken to be the line to one telephone. The trunks between switches have room for any number of calls.
 - **Which contacts can be swapped?** Any two on the same switch. If any two in the exchange could be, one swap would settle each caller, with hardly a surprise.
 - **Should a town outlive the server?** The spec doesn't ask for it, so nothing is saved.
+- **Should players be protected from each other?** They're taken to be on one side, so they aren't. One who keeps listening to a helper keeps that line busy, and holds off the friendship until they stop. One who makes a swap and undoes it takes the credit for another's wiring. Anyone can use a name that's been left, and one client can hold all 200 places. The alternatives are a pause between prompted calls, credit that ignores an undone swap, passwords, and a limit for each address.
+- **Must everyone really move house?** `again` says that they have, but the homes are only shuffled, so more often than not someone stays put. The alternative is to shuffle until nobody does.
 
 ## Rules that must always hold
 1. A call goes where the wiring led when it was dialed, whatever is swapped afterward.
