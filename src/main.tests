@@ -163,6 +163,76 @@ test "two players' swaps bring the baker to the lighthouse keeper" {
   })
 }
 
+// Signs Ann and Bob in, and has each line typed by its player.
+fn take_turns(turns: [(Str, Str)]) {
+  sign_in("ann")
+  sign_in("bob")
+  for (name, line) in turns { _ = send(name, line) }
+}
+
+// Hears Bram's call out, and checks who is named for his friendship with Odile in the news, the
+// list of friends and the next paper.
+fn expect_credit(operator: Str) {
+  expect hear_out("ann", "listen bram\n").ends_with("""
+    *** Bram the baker and Odile the lighthouse keeper are friends!
+    *** Operator {operator} crossed the wires. Troubles mended: 1 of 24.
+
+    """)
+  expect send("ann", "friends").contains("found Odile the lighthouse keeper  ({operator})")
+  wait(190s)
+  _ = receive("ann")
+  paper = send("ann", "paper").words().list().join(" ")
+  expect paper.contains("chat to. They are now firm friends. Operator {operator} denies")
+}
+
+test "a swap that's undone takes no credit, but both are announced and counted" {
+  with_server(() => {
+    take_turns([("ann", "swap 231 232"), ("bob", "swap 1 2")])
+    expect send("bob", "swap 2 1") == "You cross 2 and 1. That moves 18 numbers.\n"
+    expect receive("ann") == "Operator Bob crosses 1 and 2.\nOperator Bob crosses 2 and 1.\n"
+    expect_credit("Ann")
+    expect send("ann", "paper").contains("Engineers found 3 swaps")
+  })
+}
+
+test "a third swap of the same contacts restores the credit that the first gave" {
+  with_server(() => {
+    take_turns([("ann", "swap 231 232"), ("bob", "swap 231 232"), ("bob", "swap 231 232")])
+    expect_credit("Ann")
+  })
+}
+
+test "one operator can undo another's swap" {
+  with_server(() => {
+    take_turns([("ann", "swap 231 232"), ("ann", "swap 23 21"), ("bob", "swap 21 23")])
+    expect_credit("Ann")
+  })
+}
+
+test "only the very next swap counts as an undoing" {
+  with_server(() => {
+    take_turns([("ann", "swap 231 232")])
+    for line in ["swap 1 2", "swap 311 312", "swap 1 2"] { _ = send("bob", line) }
+    expect_credit("Bob")
+  })
+}
+
+test "other commands and a refused swap don't come between a swap and its undoing" {
+  with_server(() => {
+    take_turns([("ann", "swap 231 232"), ("bob", "swap 1 2"), ("bob", "board")])
+    expect send("bob", "swap 111 333").starts_with("Those are on different switches")
+    _ = send("bob", "swap 1 2")
+    expect_credit("Ann")
+  })
+}
+
+test "a call keeps its credit when the swap that sent it is undone" {
+  with_server(() => {
+    take_turns([("ann", "swap 231 232"), ("ann", "listen bram"), ("bob", "swap 231 232")])
+    expect_credit("Ann")
+  })
+}
+
 test "a swap during their first call gives a new friend a number that was never dialed" {
   with_server(() => {
     sign_in("ann")
