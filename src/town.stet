@@ -155,6 +155,28 @@ pub fn Town.swap(edit self, swap: Swap, operator: Str) {
   proof wiring.every_number_is_listed()
 }
 
+// In any town, whoever makes them, a swap and its immediate undoing leave every number's
+// destination and credit as they were.
+pub fn undoing_changes_nothing(
+  before: Town,
+  swap: Swap,
+  is_reversed: Bool,
+  operator: Str,
+  undoer: Str,
+  number: Number,
+) -> Bool {
+  claim result
+
+  var town = before
+  town.swap(swap, operator)
+  town.swap(
+    if is_reversed { Swap { ..swap, one: swap.other, other: swap.one } } else { swap },
+    undoer,
+  )
+  town.reached_by(number) == before.reached_by(number)
+    and town.last_moved_by.get(number) == before.last_moved_by.get(number)
+}
+
 // The operator whose swap sent the call that made this friendship.
 pub fn Town.credit_for(self, pair: Friendship) -> Str {
   proved require @friendships.all.has(pair)

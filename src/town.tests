@@ -180,6 +180,7 @@ type Model {
   printed: Map<Text, Subscriber>,
   directory: Map<Text, Subscriber>,
   moved_by: Map<Text, Text> = Map(),
+  history: List<(Swap, Map<Text, Text>)> = [],  // each swap, and the credit just before it
   taken_down: Map<(Person, Person), Text> = Map(),
   calls: Map<Person, Dialed> = Map(),
   credits: Map<Friendship, Text> = Map(),  // oldest first
@@ -191,6 +192,13 @@ fn Model.swap(edit self, swap: Swap, operator: Str) {
   for number, subscriber in before {
     if number.strip_prefix(one) is some(rest) { @directory["{other}{rest}"] = subscriber }
     if number.strip_prefix(other) is some(rest) { @directory["{one}{rest}"] = subscriber }
+  }
+
+  @history.push((swap, @moved_by))
+  if @history.last_items(2) is [(previous, credit), _]
+      and ("{previous}" == "{one} and {other}" or "{previous}" == "{other} and {one}") {
+    @moved_by = credit
+    return
   }
 
   for number, subscriber in before {
@@ -229,6 +237,7 @@ fn Model.hear(edit self, scene: Scene) {
   if not @calls.has(scene.caller) { @dial(scene) }
   call = copy @calls[scene.caller]
   expect scene.answerer == call.answerer
+  expect scene.crossed_by == call.crossed_by
   if scene.stage is not :busy(_) | :talking(_, 3) { return }
 
   @calls.swap_remove(scene.caller)
@@ -252,7 +261,13 @@ const regulars: [Person; 5] = [:ida, :bram, :odile, :felix, :greta]
 
 type Regular = Int where 0 <= it <= 3
 type Ticks = Int where 1 <= it <= 8
-type Move = swap(Swap) | send_to_helper(Regular) | listen(Regular) | wait(Ticks)
+
+type Move =
+  | swap(Swap)
+  | undo(is_reversed: Bool)
+  | send_to_helper(Regular)
+  | listen(Regular)
+  | wait(Ticks)
 
 // Makes a move in both, and compares them.
 fn Model.play(edit self, edit town: Town, move: Move, operator: Str) {
@@ -260,6 +275,11 @@ fn Model.play(edit self, edit town: Town, move: Move, operator: Str) {
     :swap(swap) => {
       town.swap(swap, operator)
       @swap(swap, operator)
+    }
+    :undo(is_reversed) => {
+      (swap, _) = @history.last() else return
+      reversed = Swap { ..swap, one: swap.other, other: swap.one }
+      @play(edit town, :swap(if is_reversed { reversed } else { swap }), operator)
     }
     :send_to_helper(at) => {
       line = town.homes.line_of(:person(regulars[at + 1]))
