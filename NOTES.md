@@ -1,10 +1,11 @@
 # Notes
 
 ## Open questions about the spec
+- **Who is credited when an undoing leaves a friend with a wrong number?** A friend can take a number down between a swap and its undoing. It then reaches someone else, and can make a friendship, though nobody may have the credit for it any more. Rule 8 needs a name, so it's the operator who had the credit when the number was taken down. The alternative is the one who undid the swap.
 - **What's a line?** It's taken to be the line to one telephone. The trunks between switches have room for any number of calls.
 - **Which contacts can be swapped?** Any two on the same switch. If any two in the exchange could be, one swap would settle each caller, with hardly a surprise.
 - **Should a town outlive the server?** The spec doesn't ask for it, so nothing is saved.
-- **Should players be protected from each other?** They're taken to be on one side, so they aren't. One who keeps listening to a helper keeps that line busy, and holds off the friendship until they stop. One who makes a swap and undoes it takes the credit for another's wiring. Anyone can use a name that's been left, and one client can hold all 200 places. The alternatives are a pause between prompted calls, credit that ignores an undone swap, passwords, and a limit for each address.
+- **Should players be protected from each other?** They're taken to be on one side, so they aren't. One who keeps listening to a helper keeps that line busy, and holds off the friendship until they stop. Anyone can use a name that's been left, and one client can hold all 200 places. The alternatives are a pause between prompted calls, passwords, and a limit for each address.
 - **Must everyone really move house?** `again` says that they have, but the homes are only shuffled, so more often than not someone stays put. The alternative is to shuffle until nobody does.
 
 ## Rules that must always hold
@@ -14,6 +15,8 @@
 4. No line carries two calls at once.
 5. A friendship forms only when one person really offers what the other needs.
 6. No amount of bad wiring makes a town impossible to finish.
+7. A swap and its immediate undoing leave every number's destination and credit as they were.
+8. Every friendship has an operator to credit.
 
 ## Other rules that a player would notice
 - The town stands still while nobody is signed in.
@@ -25,7 +28,10 @@
 - A friend keeps dialing that number until a call to it goes astray, even to a busy tone. They then take down the number that's right as they hang up. Friendships never end.
 - A friendship forms when the conversation ends, whether or not anyone is listening. Either the caller or the answerer can be the one in need.
 - A line is in use from the moment that its receiver is lifted, so ringing yourself gets the busy tone. If two calls reach a line together, the older gets it.
-- The credit for a friendship goes to the operator who last moved the number before it was dialed.
+- The credit for a friendship goes to the operator who had the credit for the number when it was dialed, and stays with them.
+- A swap gives its operator the credit for the numbers that it moves, unless it's an undoing: a swap of the same two contacts as the town's previous one, in either order and by anyone. That puts every number's credit back as it stood before the previous swap, so a third such swap restores what the first gave.
+- Time, calls, other commands and refused swaps don't come between a swap and its undoing. An undoing is announced and counted like any swap. A new town has no previous swap.
+- If a friend dials a number that nobody has the credit for, the call is credited to whoever had it when they took the number down.
 - All players share one notebook. It has only what someone has overheard or read in a small ad, and leaves out what's settled.
 - A player isn't shown lamps while listening to a call.
 - Only the latest paper is kept. Once the town is happy, its souvenir edition has the stories of the last night's friendships, and stays until someone types `again`.

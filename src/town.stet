@@ -16,6 +16,11 @@ pub type Errand = trouble | chat(friend: Person)
 // The parts of a call that the exchange doesn't know.
 data Ticket { errand: Errand, crossed_by: Text? }
 
+// A number that someone has taken down, and the operator who had the credit for it then.
+data Jotting { number: Number, crossed_by: Text? }
+
+data PastSwap { swap: Swap, credits_before: Map<Number, Text> }
+
 // A call at one moment, in terms of the people on it.
 pub data Scene {
   caller: Person,
@@ -25,7 +30,7 @@ pub data Scene {
   line: Line,               // where the call is going
   answerer: Subscriber,     // who lives there
   friendship: Friendship?,  // what comes of it, if they talk
-  crossed_by: Text?,        // the operator who last moved the number before it was dialed
+  crossed_by: Text?,        // the operator to credit, which is fixed when it's dialed
 }
 
 pub fn Scene.intended(self) -> Subscriber {
@@ -48,9 +53,10 @@ pub type Town {
   rng: random.Rng,
   yet_to_call: List<Person>,  // who hasn't finished a call tonight, in order
   ticks_to_next_call: Size = 0,
-  tickets: Map<Person, Ticket> = Map(),                   // of each person's latest call
-  jotted_numbers: Map<(Person, Person), Number> = Map(),  // what one friend has down for another
-  last_moved_by: Map<Number, Text> = Map(),
+  tickets: Map<Person, Ticket> = Map(),                    // of each person's latest call
+  jotted_numbers: Map<(Person, Person), Jotting> = Map(),  // what one friend has down for another
+  number_credits: Map<Number, Text> = Map(),
+  previous_swap: PastSwap? = none,
   credits: Map<Friendship, Text> = Map(),
 }
   claim every call in @exchange.calls { has_ticket(call, @homes, @tickets, @friendships) }
@@ -61,15 +67,24 @@ pub type Town {
       and @credits.has(pair)
   }
 
-  // A number that no operator has moved goes where it always did,
+  // A number that nobody has the credit for goes where it always did,
   claim every number: Number {
-    @last_moved_by.has(number) or @exchange.wiring.route(number) == Wiring.straight().route(number)
+    @number_credits.has(number) or @exchange.wiring.route(number) == Wiring.straight().route(number)
   }
 
-  // so if it was taken down for a friend, it still reaches them.
-  claim every (_, friend), number in @jotted_numbers {
-    @last_moved_by.has(number)
-      or @homes.subscriber_on(Wiring.straight().route(number)) == :person(friend)
+  // and that would still be so if the previous swap were undone.
+  claim if @previous_swap is some(previous) {
+    every number: Number {
+      previous.credits_before.has(number)
+        or @exchange.wiring.route(wiring.counterpart(number, previous.swap))
+          == Wiring.straight().route(number)
+    }
+  }
+
+  // If such a number was taken down for a friend, it's the one that they began with.
+  claim every (_, friend), jotting in @jotted_numbers {
+    jotting.crossed_by is not none
+      or @homes.subscriber_on(Wiring.straight().route(jotting.number)) == :person(friend)
   }
 
   // Nobody moves house, only a swap changes the wiring, and only a tick moves a call on or
@@ -129,7 +144,8 @@ pub fn Town.number_of(self, person: Person) -> Number {
 }
 
 fn Town.jot_down(edit self, person: Person, friend: Person) {
-  @jotted_numbers[(person, friend)] = @number_of(friend)
+  number = @number_of(friend)
+  @jotted_numbers[(person, friend)] = Jotting { number, crossed_by: @number_credits.get(number) }
 }
 
 pub fn Town.swap(edit self, swap: Swap, operator: Str) {
@@ -140,16 +156,28 @@ pub fn Town.swap(edit self, swap: Swap, operator: Str) {
 
   claim @exchange.calls == old @exchange.calls
 
+  // A call, a friendship and a number that's been taken down all keep their credit.
+  claim @tickets == old @tickets and @credits == old @credits
+  claim @jotted_numbers == old @jotted_numbers
+
   before = copy @exchange.wiring
   @exchange.swap(swap)
   @swaps_made = @swaps_made.saturating_add(1)
+
+  // An undoing is remembered like any other swap, so that it can be undone in turn.
+  latest = PastSwap { swap, credits_before: @number_credits }
+  if replace(edit @previous_swap, latest) is some(previous) and swap.undoes(previous.swap) {
+    @number_credits = previous.credits_before
+    return
+  }
+
   for at, number in wiring.all_numbers {
-    invariant every moved, _ in old @last_moved_by { @last_moved_by.has(moved) }
+    invariant every moved, _ in old @number_credits { @number_credits.has(moved) }
     invariant every done in wiring.all_numbers[..at] {
-      @last_moved_by.has(done) or @exchange.wiring.route(done) == before.route(done)
+      @number_credits.has(done) or @exchange.wiring.route(done) == before.route(done)
     }
 
-    if @exchange.wiring.route(number) != before.route(number) { @last_moved_by[number] = operator }
+    if @exchange.wiring.route(number) != before.route(number) { @number_credits[number] = operator }
   }
 
   proof wiring.every_number_is_listed()
@@ -174,7 +202,7 @@ pub fn undoing_changes_nothing(
     undoer,
   )
   town.reached_by(number) == before.reached_by(number)
-    and town.last_moved_by.get(number) == before.last_moved_by.get(number)
+    and town.number_credits.get(number) == before.number_credits.get(number)
 }
 
 // The operator whose swap sent the call that made this friendship.
@@ -334,19 +362,24 @@ fn Town.start_call(edit self, caller: Person) -> Scene {
   claim result.caller == caller and result.answerer == (old self).reached_by(result.number)
 
   errand = @choose_errand(caller)
-  number = match errand {
-    :trouble => @usual_number(caller)
+  jotting = match errand {
+    :trouble => Jotting { number: @usual_number(caller), crossed_by: none }
     :chat(friend) => @jotted_numbers.get((caller, friend)) else panic("friends trade numbers")
   }
 
-  prove if not @last_moved_by.has(number) {
+  // A number that was taken down before its swap was undone goes astray, though it may now have no
+  // credit of its own.
+  number = jotting.number
+  crossed_by: Text? = @number_credits.get(number) else jotting.crossed_by
+
+  prove if crossed_by is none {
     @reached_by(number) == match errand {
       :trouble => cast.usually_rings(caller)
       :chat(friend) => :person(friend)
     }
   }
 
-  prove if not @last_moved_by.has(number) and @reached_by(number) is :person(answerer) {
+  prove if crossed_by is none and @reached_by(number) is :person(answerer) {
     @friendships.possible(caller, answerer) is none
   }
 
@@ -354,7 +387,7 @@ fn Town.start_call(edit self, caller: Person) -> Scene {
 
   call =
     @exchange.dial(@homes.line_of(:person(caller)), number) else panic("the caller's line is free")
-  @tickets[caller] = Ticket { errand, crossed_by: @last_moved_by.get(number) }
+  @tickets[caller] = Ticket { errand, crossed_by }
   @scene_of(call)
 }
 

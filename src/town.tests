@@ -171,6 +171,58 @@ test "the credit goes to whoever last moved the number before it was dialed" {
   expect town.credit_for(Friendship { needer: :bram, helper: :odile }) == "Bob"
 }
 
+test "a night of calls doesn't come between a swap and its undoing" {
+  var town = Town(1)
+  town.swap(Swap { at: :street(2, 3), one: 1, other: 2 }, "Ann")
+  town.swap(Swap { at: :main, one: 1, other: 2 }, "Bob")
+  _ = town.calls_until_morning()
+  town.swap(Swap { at: :main, one: 2, other: 1 }, "Cy")
+  _ = town.calls_until_morning()
+  expect town.credit_for(Friendship { needer: :bram, helper: :odile }) == "Ann"
+}
+
+test "a new town has no swap to undo" {
+  swap = Swap { at: :main, one: 1, other: 2 }
+  var first = Town(1)
+  first.swap(swap, "Ann")
+  var second = first.successor()
+  second.swap(swap, "Bob")
+  expect second.number_credits.values() == List.filled(18, Text("Bob"))
+}
+
+// Bram takes down 132 for Odile during Bob's swap. Cy undoes it, so 132 reaches Ida, who needs him.
+fn town_with_undone_number() -> Town {
+  var town = Town(1)
+  town.introduce(:bram, :odile)
+  town.swap(Swap { at: :street(2, 3), one: 1, other: 2 }, "Ann")
+  town.swap(Swap { at: :main, one: 1, other: 2 }, "Bob")
+  expect town.finish_call(:bram).is_astray()
+
+  town.swap(Swap { at: :main, one: 1, other: 2 }, "Cy")
+  expect town.exchange.wiring == Wiring.straight() and town.number_credits.is_empty()
+  town
+}
+
+test "a friend's number that has lost its credit goes by the credit that it was taken down with" {
+  var town = town_with_undone_number()
+
+  // Nor can Di take it by a swap and its undoing.
+  swap = Swap { at: :main, one: 1, other: each(2, 3) }
+  for _ in 0..each(0, 2) { town.swap(swap, "Di") }
+
+  _ = town.finish_call(:bram)
+  expect town.credit_for(Friendship { needer: :ida, helper: :bram }) == "Bob"
+}
+
+test "a number's own credit comes before the credit that it was taken down with" {
+  var town = town_with_undone_number()
+  town.swap(Swap { at: :main, one: 1, other: 3 }, "Di")
+  town.swap(Swap { at: :district(2), one: 1, other: 2 }, "Di")
+  town.swap(Swap { at: :main, one: 1, other: 3 }, "Di")
+  _ = town.finish_call(:bram)
+  expect town.credit_for(Friendship { needer: :ida, helper: :bram }) == "Di"
+}
+
 // ## The town against a plain model of NOTES.md
 
 data Dialed { answerer: Subscriber, friend: Person?, crossed_by: Text? }
@@ -181,7 +233,7 @@ type Model {
   directory: Map<Text, Subscriber>,
   moved_by: Map<Text, Text> = Map(),
   history: List<(Swap, Map<Text, Text>)> = [],  // each swap, and the credit just before it
-  taken_down: Map<(Person, Person), Text> = Map(),
+  taken_down: Map<(Person, Person), (Text, Text?)> = Map(),  // a number, and its credit then
   calls: Map<Person, Dialed> = Map(),
   credits: Map<Friendship, Text> = Map(),  // oldest first
 }
@@ -212,7 +264,9 @@ fn Model.is_helped(self, person: Person) -> Bool {
 
 fn Model.take_down(edit self, person: Person, friend: Person) {
   for number, subscriber in @directory {
-    if subscriber == :person(friend) { @taken_down[(person, friend)] = number }
+    if subscriber == :person(friend) {
+      @taken_down[(person, friend)] = (number, @moved_by.get(number))
+    }
   }
 }
 
@@ -220,17 +274,16 @@ fn Model.dial(edit self, scene: Scene) {
   number = "{scene.number}"
   friend: Person? = if scene.errand is :chat(person) { person } else { none }
   expect (friend is not none) == @is_helped(scene.caller)
+  var crossed_by: Text? = @moved_by.get(number)
   if friend is some(person) {
-    expect @taken_down.get((scene.caller, person)) == number
+    (taken_down, credit_then) = @taken_down[(scene.caller, person)]
+    expect taken_down == number
+    if crossed_by is none { crossed_by = credit_then }
   } else {
     expect @printed[number] == cast.usually_rings(scene.caller)
   }
 
-  @calls[scene.caller] = Dialed {
-    answerer: @directory[number],
-    friend,
-    crossed_by: @moved_by.get(number),
-  }
+  @calls[scene.caller] = Dialed { answerer: @directory[number], friend, crossed_by }
 }
 
 fn Model.hear(edit self, scene: Scene) {

@@ -30,6 +30,10 @@ pub type Path = main | district(first: Digit) | street(first: Digit, second: Dig
 // Two contacts of one switch, whose wires change places.
 pub data Swap { at: Path, one: Digit, other: Digit }
 
+pub fn Swap.undoes(self, earlier: Swap) -> Bool {
+  self == earlier or self == Swap { ..earlier, one: earlier.other, other: earlier.one }
+}
+
 pub Swap is Shown {
   fn text(self) -> Text {
     path: Text = match @at {
