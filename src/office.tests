@@ -126,6 +126,40 @@ test "starting over is announced, and the souvenir counts the swaps" {
     """
 }
 
+// Reads the board, and returns the name that it shows at each number.
+fn Office.read_board(edit self) -> Map<Text, Text> {
+  page = @send(:board)
+  words = page.words().list()
+  var names = Map<Text, Text>()
+  for at, word in words {
+    if word.size == 3 and word.to_int() is not none { names[word] = words[at + 1] }
+  }
+
+  expect names.size == 27
+  names
+}
+
+test "starting over puts a different subscriber at every number, town after town" {
+  var office = office_with_ann(each(1, 3))
+  for _ in 0..2 {
+    before = office.read_board()
+    office.mend_every_trouble()
+    expect office.type_in("again").contains("Everyone has moved house")
+    stayed = office.read_board().filter((number, name) => before[number] == name)
+    expect stayed == Map()
+  }
+}
+
+test "a seed's first town has its own fixed layout" {
+  var office = office_with_ann(1)
+  names = office.read_board()
+  expect names["231"] == "Weather" and names["232"] == "Odile"
+
+  office = office_with_ann(3)
+  others = office.read_board()
+  expect others["121"] == "Amos" and others["213"] == "Bram" and others["312"] == "Nell"
+}
+
 test "a call waits where it was while nobody is signed in" {
   var office = office_with_ann(1), tx = Tx.for_test()
   _ = office.type_in("swap 231 232")
