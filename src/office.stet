@@ -98,6 +98,8 @@ fn Office.swap(edit self, edit tx: Tx, name: Name, swap: Swap) -> Text {
 }
 
 fn Office.start_over(edit self, edit tx: Tx, name: Name) -> Text {
+  claim if (old @town).is_happy() { town.has_everyone_moved(old @town, @town) }
+
   if not @town.is_happy() {
     return "Not while anyone still needs you. {board.progress(@town)}"
   }

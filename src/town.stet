@@ -125,7 +125,17 @@ fn everyone_shuffled(edit rng: random.Rng) -> List<Person> {
 pub fn Town.is_happy(self) -> Bool { @friendships.all.size == Person.all.size }
 
 // Returns a town of the same people, in new homes and with all their troubles back.
-pub fn Town.successor(edit self) -> Town { Town(@rng.next()) }
+pub fn Town.successor(edit self) -> Town {
+  claim has_everyone_moved(self, result)
+
+  Town(@rng.next())
+}
+
+pub spec fn has_everyone_moved(before: Town, after: Town) -> Bool {
+  every line: Line {
+    after.homes.subscriber_on(line) != before.homes.subscriber_on(line)
+  }
+}
 
 // ## Numbers
 

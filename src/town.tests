@@ -160,6 +160,28 @@ test "each new town is laid out afresh" {
   expect second.homes != first.homes and second.successor().homes != second.homes
 }
 
+test "nobody lives where they did in the town before" (seed: u64) {
+  var town = Town(seed)
+  for _ in 0..3 {
+    next = town.successor()
+    for subscriber in cast.subscribers {
+      expect next.homes.line_of(subscriber) != town.homes.line_of(subscriber)
+    }
+
+    town = next
+  }
+}
+
+test "anyone can move to any other home, and no two new layouts are alike" {
+  var town = Town(1)
+  layouts = List.filled_by(500, _ => town.successor().homes)
+  for subscriber in cast.subscribers {
+    expect Set.of(layouts.map(layout => layout.line_of(subscriber))).size == 26
+  }
+
+  expect layouts.all(layout => layouts.count(other => other == layout) == 1)
+}
+
 test "the credit goes to whoever last moved the number before it was dialed" {
   var town = Town(1)
   town.swap(Swap { at: :street(2, 3), one: 1, other: 3 }, "Ann")
