@@ -6,7 +6,6 @@
 - **Which contacts can be swapped?** Any two on the same switch. If any two in the exchange could be, one swap would settle each caller, with hardly a surprise.
 - **Should a town outlive the server?** The spec doesn't ask for it, so nothing is saved.
 - **Should players be protected from each other?** They're taken to be on one side, so they aren't. One who keeps listening to a helper keeps that line busy, and holds off the friendship until they stop. Anyone can use a name that's been left, and one client can hold all 200 places. The alternatives are a pause between prompted calls, passwords, and a limit for each address.
-- **Must everyone really move house?** `again` says that they have, but the homes are only shuffled, so more often than not someone stays put. The alternative is to shuffle until nobody does.
 
 ## Rules that must always hold
 1. A call goes where the wiring led when it was dialed, whatever is swapped afterward.
@@ -17,6 +16,7 @@
 6. No amount of bad wiring makes a town impossible to finish.
 7. A swap and its immediate undoing leave every number's destination and credit as they were.
 8. Every friendship has an operator to credit.
+9. After `again`, nobody lives where they did in the town before, and that includes the recordings.
 
 ## Other rules that a player would notice
 - The town stands still while nobody is signed in.
@@ -35,6 +35,7 @@
 - All players share one notebook. It has only what someone has overheard or read in a small ad, and leaves out what's settled.
 - A player isn't shown lamps while listening to a call.
 - Only the latest paper is kept. Once the town is happy, its souvenir edition has the stories of the last night's friendships, and stays until someone types `again`.
+- The layout after `again` is drawn at random from those in which everyone has moved. Someone may return to a home from an earlier town.
 - A name is 1 to 16 ASCII letters or digits, whatever their case, and is free again when its player leaves.
 - A connection is closed for a first line that isn't a name, five minutes without a free name (whatever else it sends), a line that's left half typed for five minutes, or a line of over 256 bytes. There's room for 200 players.
 - A player who stops reading misses news, and is told so. They're disconnected if nothing can be sent to them for a minute.

@@ -28,6 +28,20 @@ pub fn Homes.line_of(self, subscriber: Subscriber) -> Line {
   Line { district: at / 9, street: at / 3 % 3, house: at % 3 }
 }
 
+pub fn Homes.differs_everywhere_from(self, other: Homes) -> Bool {
+  claim if result {
+    every line: Line { @subscriber_on(line) != other.subscriber_on(line) }
+  }
+
+  for at, subscriber in @subscribers {
+    invariant every done in 0..at { @subscribers[done] != other.subscribers[done] }
+
+    if other.subscribers[at] == subscriber { return false }
+  }
+
+  true
+}
+
 // In any town and any wiring, one number reaches each subscriber, and no other number does.
 pub proof fn one_number_reaches_each_subscriber(
   homes: Homes,

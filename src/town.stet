@@ -128,7 +128,11 @@ pub fn Town.is_happy(self) -> Bool { @friendships.all.size == Person.all.size }
 pub fn Town.successor(edit self) -> Town {
   claim has_everyone_moved(self, result)
 
-  Town(@rng.next())
+  // Over a third of all layouts will do, and drawing again leaves each of them as likely.
+  loop {
+    next = Town(@rng.next())
+    if next.homes.differs_everywhere_from(@homes) { return next }
+  }
 }
 
 pub spec fn has_everyone_moved(before: Town, after: Town) -> Bool {
