@@ -2,10 +2,6 @@
 
 ## Open questions about the spec
 - **Who is credited when an undoing leaves a friend with a wrong number?** A friend can take a number down between a swap and its undoing. It then reaches someone else, and can make a friendship, though nobody may have the credit for it any more. Rule 8 needs a name, so it's the operator who had the credit when the number was taken down. The alternative is the one who undid the swap.
-- **What's a line?** It's taken to be the line to one telephone. The trunks between switches have room for any number of calls.
-- **Which contacts can be swapped?** Any two on the same switch. If any two in the exchange could be, one swap would settle each caller, with hardly a surprise.
-- **Should a town outlive the server?** The spec doesn't ask for it, so nothing is saved.
-- **Should players be protected from each other?** They're taken to be on one side, so they aren't. One who keeps listening to a helper keeps that line busy, and holds off the friendship until they stop. Anyone can use a name that's been left, and one client can hold all 200 places. The alternatives are a pause between prompted calls, passwords, and a limit for each address.
 
 ## Rules that must always hold
 1. A call goes where the wiring led when it was dialed, whatever is swapped afterward.
@@ -19,6 +15,10 @@
 9. After `again`, nobody lives where they did in the town before, and that includes the recordings.
 
 ## Other rules that a player would notice
+- A line is the line to one telephone. The trunks between switches have room for any number of calls.
+- Only two contacts of one switch can be swapped.
+- Nothing is saved, for now, so a town ends when the server stops.
+- Players are on one side, so there are no passwords, no limit for each address, and no pause between prompted calls. Anyone can use a name that's been left, and one client can hold all 200 places.
 - The town stands still while nobody is signed in.
 - Each person makes a call each night, unless a listener has already prompted one. Someone dials every five steps, and the paper comes out when all have finished a call.
 - A call belongs to the night in which it ends. So a second call that's still going at dawn is that person's call for the next night, and is in the next paper.
