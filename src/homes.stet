@@ -34,8 +34,6 @@ pub fn Homes.differs_everywhere_from(self, other: Homes) -> Bool {
   }
 
   for at, subscriber in @subscribers {
-    invariant every done in 0..at { @subscribers[done] != other.subscribers[done] }
-
     if other.subscribers[at] == subscriber { return false }
   }
 

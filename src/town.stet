@@ -194,6 +194,7 @@ pub fn Town.swap(edit self, swap: Swap, operator: Str) {
     if @exchange.wiring.route(number) != before.route(number) { @number_credits[number] = operator }
   }
 
+  // What the loop has done for each listed number, it has done for every number.
   proof wiring.every_number_is_listed()
 }
 
