@@ -19,7 +19,8 @@ data Ticket { errand: Errand, crossed_by: Text? }
 // A number that someone has taken down, and the operator who had the credit for it then.
 data Jotting { number: Number, crossed_by: Text? }
 
-data PastSwap { swap: Swap, credits_before: Map<Number, Text> }
+// The credits are frozen because every change to the shared state copies the town.
+data PastSwap { swap: Swap, credits_before: Frozen<Map<Number, Text>> }
 
 // A call at one moment, in terms of the people on it.
 pub data Scene {
@@ -179,7 +180,7 @@ pub fn Town.swap(edit self, swap: Swap, operator: Str) {
   @swaps_made = @swaps_made.saturating_add(1)
 
   // An undoing is remembered like any other swap, so that it can be undone in turn.
-  latest = PastSwap { swap, credits_before: @number_credits }
+  latest = PastSwap { swap, credits_before: Frozen.of(@number_credits) }
   if replace(edit @previous_swap, latest) is some(previous) and swap.undoes(previous.swap) {
     @number_credits = previous.credits_before
     return
