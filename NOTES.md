@@ -1,7 +1,7 @@
 # Notes
 
 ## Open questions about the spec
-- **Who is credited when an undoing leaves a friend with a wrong number?** A friend can take a number down between a swap and its undoing. It then reaches someone else, and can make a friendship, though nobody may have the credit for it any more. Rule 8 needs a name, so it's the operator who had the credit when the number was taken down. The alternative is the one who undid the swap.
+- **Does a booked number replace the one that the caller has for ordinary calls?** It's "taken down at dawn", which is read here as being about its credit. So it's for the booked call alone, and a caller whose old number has gone stale still dials that one earlier in the night. The alternative would spare them that wrong number.
 
 ## Rules that must always hold
 1. A call goes where the wiring led when it was dialed, whatever is swapped afterward.
@@ -13,6 +13,9 @@
 7. A swap and its immediate undoing leave every number's destination and credit as they were.
 8. Every friendship has an operator to credit.
 9. After `again`, nobody lives where they did in the town before, and that includes the recordings.
+10. Some wiring always keeps all of a night's bookings at once.
+11. A booked call gets through to its friend exactly when its number led there at midnight, and each one that doesn't is exactly one complaint.
+12. `try` changes nothing, and truly foretells the swap.
 
 ## Other rules that a player would notice
 - A line is the line to one telephone. The trunks between switches have room for any number of calls.
@@ -20,9 +23,9 @@
 - Nothing is saved, for now, so a town ends when the server stops.
 - Players are on one side, so there are no passwords, no limit for each address, and no pause between prompted calls. Anyone can use a name that's been left, and one client can hold all 200 places.
 - The town stands still while nobody is signed in.
-- Each person makes a call each night, unless a listener has already prompted one. Someone dials every five steps, and the paper comes out when all have finished a call.
-- A call belongs to the night in which it ends. So a second call that's still going at dawn is that person's call for the next night, and is in the next paper.
-- Listening to an idle person makes them call at once. Recordings never call, and offer nothing.
+- Each person makes a call each night, unless a listener has already prompted one. Someone dials every five steps, and when all have finished a call the paper comes out, or the hush begins if there are bookings.
+- A call belongs to the night in which it ends. So a second call that's still going at dawn is that person's call for the next night, and is in the next paper. One that's still going at the hush ends in the same night.
+- Listening to an idle person makes them call at once, except from the hush until the paper. Recordings never call, and offer nothing.
 - A person in trouble always dials the same number. Once they're helped, they ring one of their friends instead.
 - New friends each take down the number that reaches the other as they hang up. If a swap came during their call, that may not be the number that was dialed.
 - A friend keeps dialing that number until a call to it goes astray, even to a busy tone. They then take down the number that's right as they hang up. Friendships never end.
@@ -31,7 +34,16 @@
 - The credit for a friendship goes to the operator who had the credit for the number when it was dialed, and stays with them.
 - A swap gives its operator the credit for the numbers that it moves, unless it's an undoing: a swap of the same two contacts as the town's previous one, in either order and by anyone. That puts every number's credit back as it stood before the previous swap, so a third such swap restores what the first gave.
 - Time, calls, other commands and refused swaps don't come between a swap and its undoing. An undoing is announced and counted like any swap. A new town has no previous swap.
-- If a friend dials a number that nobody has the credit for, the call is credited to whoever had it when they took the number down.
+- If a friend dials a number that nobody has the credit for, the call is credited to whoever had it when they took the number down. A booked number is taken down at dawn.
+- At each dawn of an unfinished town, up to three people who have been helped book a call to their helper, at the number that reaches them then. They're drawn at random, nobody is in two bookings, and there are fewer than three only when no other pair could be added.
+- A booked number never changes, even if its caller learns a newer one. A booked call is made as well as the caller's ordinary one.
+- Midnight is 20 steps after the hush begins, and everyone is told of both, even with lamps off. Nobody begins an ordinary call from the hush until the paper, which comes out in the step that the last booked call ends.
+- A booking waits until midnight, when all are dialed and judged together. After that, neither `bookings` nor a swap's reply shows it. With none waiting, `bookings` gives no time for midnight.
+- Only a broken booking is a complaint, and it's one even if the call makes a friendship. In all else, a booked call is like any call to a friend, so a caller who goes astray takes down the right number.
+- The paper after a midnight names each booking as kept or broken, gives the total of complaints, and has one more small ad for each that was kept, while there are talents left to tell.
+- When the last trouble is mended, waiting bookings lapse without complaint, and any hush ends. If a booked call mends it, the souvenir edition names that midnight's bookings.
+- The inspector's verdict is "spotless" for no complaints, "satisfactory" for 1 to 5, and "a disgrace" for more. A new town has no bookings or complaints.
+- `try` refuses what `swap` refuses. Nobody else is told of it, and it isn't counted as a swap.
 - All players share one notebook. It has only what someone has overheard or read in a small ad, and leaves out what's settled.
 - A player isn't shown lamps while listening to a call.
 - Only the latest paper is kept. Once the town is happy, its souvenir edition has the stories of the last night's friendships, and stays until someone types `again`.
