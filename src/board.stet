@@ -28,14 +28,20 @@ pub fn trace(town: Town, number: Number) -> Text {
   "{number} goes through {district} to {streets.address(line)}: {town.reached_by(number).title()}."
 }
 
-// Says how many numbers a swap has moved, and what that means for each of these callers.
-pub fn changes(before: Town, after: Town, callers: [Person]) -> Text {
+// The words for a swap that's been made, and for one that's only tried.
+pub table Mood | moves: Str   | gets: Str {
+  made         | "moves"      | "will get"
+  tried        | "would move" | "would get"
+}
+
+// Says how many numbers a swap moves, and what that means for each of these callers.
+pub fn changes(before: Town, after: Town, callers: [Person], mood: Mood) -> Text {
   moved = wiring.all_numbers.filter(number => before.reached_by(number) != after.reached_by(number))
-  var text = "That moves {moved.size} numbers."
+  var text = "That {mood.moves} {moved.size} numbers."
   for caller in callers {
     number = after.usual_number(caller)
     if moved.has(number) {
-      text.add("\n  {caller} dials {number}, and will get {after.reached_by(number)}")
+      text.add("\n  {caller} dials {number}, and {mood.gets} {after.reached_by(number)}")
       text.add(" instead of {before.reached_by(number)}.")
     }
   }

@@ -12,6 +12,7 @@ pub type Command =
   | board
   | trace(Number)
   | swap(Swap)
+  | try_swap(Swap)
   | again
   | quiet
   | who
@@ -38,7 +39,8 @@ pub fn parse(line: Str) -> Command fails Mistake {
     ["trace", word] => :trace(parse_number(word) else fail Mistake.number)
     ["trace", ..] => fail Mistake.number
     ["swap", one, other] => :swap(parse_swap(one, other))
-    ["swap", ..] => fail Mistake.contacts
+    ["try", one, other] => :try_swap(parse_swap(one, other))
+    ["swap" | "try", ..] => fail Mistake.contacts
     ["again"] => :again
     ["quiet"] => :quiet
     ["who"] => :who

@@ -17,3 +17,10 @@ test "a swap names two contacts of one switch" {
   expect parse("swap {each("11 21", "1 12", "123 223")}") fails :two_switches
   expect parse("swap 12 12") fails :same_contact
 }
+
+test "try takes what swap takes, and refuses what it refuses" {
+  expect parse("TRY 21 23") == :try_swap(Swap { at: :district(2), one: 1, other: 3 })
+  expect parse("try {each("", "1", "1 2 3", "1 4", "1111 1112", "a b")}") fails :contacts
+  expect parse("try {each("11 21", "1 12", "111 333")}") fails :two_switches
+  expect parse("try 12 12") fails :same_contact
+}

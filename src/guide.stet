@@ -14,6 +14,7 @@ pub const help = """
   board         who each number reaches now
   trace NUMBER  follow one number through the switches
   swap A B      cross two contacts of one switch
+  try A B       see what that swap would do, without making it
   paper         read the latest Muddlecombe Bugle
   friends       the friendships so far
   quiet         turn off the lamps (*) that announce calls, or back on

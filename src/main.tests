@@ -226,6 +226,18 @@ test "other commands and a refused swap don't come between a swap and its undoin
   })
 }
 
+test "a try isn't announced or counted, and doesn't come between a swap and its undoing" {
+  with_server(() => {
+    take_turns([("ann", "swap 231 232"), ("bob", "swap 1 2")])
+    _ = receive("ann")
+    expect send("bob", "try 21 23") == "Suppose you cross 21 and 23. That would move 6 numbers.\n"
+    expect receive("ann") == ""
+    _ = send("bob", "swap 1 2")
+    expect_credit("Ann")
+    expect send("ann", "paper").contains("Engineers found 3 swaps")
+  })
+}
+
 test "a call keeps its credit when the swap that sent it is undone" {
   with_server(() => {
     take_turns([("ann", "swap 231 232"), ("ann", "listen bram"), ("bob", "swap 231 232")])

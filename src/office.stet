@@ -57,6 +57,7 @@ pub fn Office.run(edit self, edit tx: Tx, name: Name, command: Command) {
     :board => board.draw(@town)
     :trace(number) => board.trace(@town, number)
     :swap(swap) => @swap(edit tx, name, swap)
+    :try_swap(swap) => @try_swap(name, swap)
     :again => @start_over(edit tx, name)
     :quiet => if @operators.toggle_quiet(name) {
       "Your lamps are off."
@@ -94,7 +95,14 @@ fn Office.swap(edit self, edit tx: Tx, name: Name, swap: Swap) -> Text {
   @town.swap(swap, name)
   @report.note_swap()
   @operators.tell_others(edit tx, name, "Operator {name} crosses {swap}.")
-  "You cross {swap}. {board.changes(before, @town, @notebook.open_needs(@town))}"
+  "You cross {swap}. {board.changes(before, @town, @notebook.open_needs(@town), :made)}"
+}
+
+// Makes the swap in a copy of the town, which is then thrown away.
+fn Office.try_swap(self, name: Name, swap: Swap) -> Text {
+  var after = @town
+  after.swap(swap, name)
+  "Suppose you cross {swap}. {board.changes(@town, after, @notebook.open_needs(after), :tried)}"
 }
 
 fn Office.start_over(edit self, edit tx: Tx, name: Name) -> Text {

@@ -57,16 +57,16 @@ fn Office.mend_every_trouble(edit self) {
 type Move = command(Command) | wait(ticks: Ticks)
 type Ticks = Int where 0 <= it <= 30
 
+fn Office.play(edit self, move: Move) -> Text {
+  match move {
+    :command(command) => @send(command)
+    :wait(ticks) => @pass(ticks)
+  }
+}
+
 test "whatever players have done, the town can be finished" (seed: u64, moves: List<Move>) {
   var office = office_with_ann(seed)
-  for move in moves {
-    output = match move {
-      :command(command) => office.send(command)
-      :wait(ticks) => office.pass(ticks)
-    }
-
-    expect output.lines().all(row => row.size < 80)
-  }
+  for move in moves { expect office.play(move).lines().all(row => row.size < 80) }
 
   office.mend_every_trouble()
   expect office.send(:paper).contains("Souvenir edition")
@@ -244,4 +244,34 @@ test "the souvenir tells the story of the last friendship" {
   office.mend_every_trouble()
   expect office.town.friendships.all.last() == Friendship { needer: :wilf, helper: :kit }
   expect office.send(:paper).words().list().join(" ").contains("Wilf the fire chief, who wanted")
+}
+
+// Bram and Odile are friends, two needs have been overheard, and the second night has begun.
+fn office_with_leads() -> Office {
+  var office = office_with_ann(1)
+  for line in ["swap 231 232", "listen bram", "listen ida", "listen kit"] {
+    _ = office.type_in(line)
+    _ = office.pass(6)
+  }
+
+  expect office.pass(100).contains("The Bugle is out")
+  office
+}
+
+test "try says what the swap then says" (moves: List<Move>, swap: Swap) {
+  var office = office_with_leads()
+  for move in moves { _ = office.play(move) }
+
+  foretold = office.send(:try_swap(swap)).replace("would move", "moves").replace("would", "will")
+  expect "Suppose you" + office.send(:swap(swap)).trim_prefix("You") == foretold
+}
+
+test "a game goes the same way with a try before each move" (moves: List<(Swap, Move)>) {
+  var plain = office_with_leads(), wary = office_with_leads()
+  for (swap, move) in moves {
+    _ = wary.send(:try_swap(swap))
+    expect wary.play(move) == plain.play(move)
+  }
+
+  expect wary.collect_papers(160) == plain.collect_papers(160)
 }
