@@ -2,6 +2,7 @@
 must not panic
 
 import unicode
+import ./bookings { Booking }
 import ./cast { Person }
 import ./friendships { Friendship }
 import ./streets
@@ -34,7 +35,8 @@ pub table Mood | moves: Str   | gets: Str {
   tried        | "would move" | "would get"
 }
 
-// Says how many numbers a swap moves, and what that means for each of these callers.
+// Says how many numbers a swap moves, and what that means for each of these callers, and for
+// the bookings that are waiting.
 pub fn changes(before: Town, after: Town, callers: [Person], mood: Mood) -> Text {
   moved = wiring.all_numbers.filter(number => before.reached_by(number) != after.reached_by(number))
   var text = "That {mood.moves} {moved.size} numbers."
@@ -46,7 +48,27 @@ pub fn changes(before: Town, after: Town, callers: [Person], mood: Mood) -> Text
     }
   }
 
+  for booking in after.waiting_bookings() {
+    number = booking.number
+    if moved.has(number) {
+      text.add("\n  {booking.caller}'s booked call to {booking.friend} at {number}")
+      text.add(" {mood.gets} {after.reached_by(number)}.")
+    }
+  }
+
   text
+}
+
+pub fn list_bookings(town: Town) -> Text {
+  rows = town.waiting_bookings().map(booking => booking_row(town, booking))
+  if rows.is_empty() { return "No booking is waiting." }
+  headings: List<Text> = ["CALLER", "FRIEND", "BOOKED", "REACHES", "FRIEND IS AT"]
+  unicode.format_table([headings] + rows, []).trim_end()
+}
+
+fn booking_row(town: Town, booking: Booking) -> List<Text> {
+  Booking { caller, friend, number, .. } = booking
+  ["{caller}", "{friend}", "{number}", "{town.reached_by(number)}", "{town.number_of(friend)}"]
 }
 
 // A lamp lights once for each call, when its last digit has been routed.

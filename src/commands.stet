@@ -8,6 +8,7 @@ pub type Command =
   | listen(Subscriber)
   | notes
   | friends
+  | bookings
   | paper
   | board
   | trace(Number)
@@ -34,6 +35,7 @@ pub fn parse(line: Str) -> Command fails Mistake {
     ["listen", ..] => fail Mistake.name
     ["notes"] => :notes
     ["friends"] => :friends
+    ["bookings"] => :bookings
     ["paper"] => :paper
     ["board"] => :board
     ["trace", word] => :trace(parse_number(word) else fail Mistake.number)

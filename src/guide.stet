@@ -15,6 +15,7 @@ pub const help = """
   trace NUMBER  follow one number through the switches
   swap A B      cross two contacts of one switch
   try A B       see what that swap would do, without making it
+  bookings      the calls that are booked for midnight, and where they'd go now
   paper         read the latest Muddlecombe Bugle
   friends       the friendships so far
   quiet         turn off the lamps (*) that announce calls, or back on

@@ -323,6 +323,8 @@ test "the paper reports the night's results, and its small ad is a lead" {
       AT THE EXCHANGE. Of 25 calls, 6 went astray and 1 got the busy tone.
       Engineers found 2 swaps in the wiring, and blame mice.
 
+      BOOKED FOR MIDNIGHT. Bram to Odile at 231.
+
       SMALL ADS. Amos the ferryman dreams in Portuguese. Nobody ever asks.
 
                              Troubles mended: 1 of 24.

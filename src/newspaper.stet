@@ -1,6 +1,7 @@
 // The Muddlecombe Bugle, which comes out each morning with the results of the night's calls.
 import unicode/wrapping
 import ./board
+import ./bookings { Booking }
 import ./cast { Person }
 import ./friendships { Friendship }
 import ./stories
@@ -99,6 +100,12 @@ pub fn Report.to_edition(self, town: Town, night: Int, advertiser: Person?) -> E
   }
 
   articles.push(@figures())
+
+  waiting = town.waiting_bookings()
+  if not waiting.is_empty() {
+    articles.push("BOOKED FOR MIDNIGHT. {waiting.map(describe).join("; ")}.")
+  }
+
   print(town, "The morning after night {night}", @headline(), articles, advertiser)
 }
 
@@ -131,6 +138,8 @@ fn mishap_story(scene: Scene) -> Text {
     :chat(friend) => "{caller} had news for {friend}, and {answerer} got it."
   }
 }
+
+fn describe(booking: Booking) -> Text { "{booking.caller} to {booking.friend} at {booking.number}" }
 
 fn Report.figures(self) -> Text {
   "AT THE EXCHANGE. Of {@calls.with_noun("call", "calls")}, {@calls_astray} went astray and "

@@ -53,6 +53,7 @@ pub fn Office.run(edit self, edit tx: Tx, name: Name, command: Command) {
     :listen(subscriber) => @listen(name, subscriber)
     :notes => @notebook.page(@town)
     :friends => board.list_friends(@town)
+    :bookings => board.list_bookings(@town)
     :paper => @read_paper()
     :board => board.draw(@town)
     :trace(number) => board.trace(@town, number)

@@ -275,3 +275,61 @@ test "a game goes the same way with a try before each move" (moves: List<(Swap, 
 
   expect wary.collect_papers(160) == plain.collect_papers(160)
 }
+
+// ## Booked calls
+
+// Returns all that Ann is sent, up to the end of the step in which she's told this.
+fn Office.pass_until(edit self, news: Str) -> Text {
+  var told = ""
+  for _ in 0..200 {
+    told.add(@pass(1))
+    if told.contains(news) { return told }
+  }
+
+  panic("Ann was never told: {news}")
+}
+
+fn Office.unwrapped_paper(edit self) -> Text { @send(:paper).words().list().join(" ") }
+
+// It's the dawn after night 1, in which Bram and Odile became friends.
+fn office_with_booking() -> Office {
+  var office = office_with_ann(1)
+  for line in ["swap 231 232", "listen bram"] { _ = office.type_in(line) }
+  _ = office.pass_until("The Bugle is out")
+  office
+}
+
+test "the first booking is made at the dawn after the first friendship" {
+  var office = office_with_ann(1)
+  for line in ["swap 231 232", "listen bram"] { _ = office.type_in(line) }
+  _ = office.pass_until("are friends")
+  expect office.type_in("bookings") == "No booking is waiting.\n"
+
+  _ = office.pass_until("The Bugle is out")
+  expect office.unwrapped_paper().contains("BOOKED FOR MIDNIGHT. Bram to Odile at 231. ")
+}
+
+test "a booking keeps its number, and a swap that moves it says whom the caller will get" {
+  var office = office_with_booking()
+  expect office.type_in("swap 21 22") == "You cross 21 and 22. That moves 6 numbers.\n"
+  expect office.type_in("swap 1 2") == """
+    You cross 1 and 2. That moves 18 numbers.
+      Bram's booked call to Odile at 231 will get Una.
+
+    """
+  expect office.type_in("bookings") == """
+    CALLER  FRIEND  BOOKED  REACHES  FRIEND IS AT
+    Bram    Odile   231     Una      131
+
+    """
+  expect office.type_in("try 2 1").ends_with("booked call to Odile at 231 would get Odile.\n")
+}
+
+test "a finished town has no bookings" {
+  var office = office_with_booking()
+  office.mend_every_trouble()
+  for _ in 0..3 {
+    expect office.type_in("bookings").starts_with("No booking is waiting.")
+    _ = office.pass(100)
+  }
+}

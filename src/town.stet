@@ -2,6 +2,7 @@
 must not panic
 
 import random
+import ./bookings { Booking }
 import ./cast { Person, Subscriber }
 import ./exchange { Call, Exchange, Stage }
 import ./friendships { Friendship, Friendships }
@@ -50,6 +51,7 @@ pub type Town {
   pub readonly friendships: Friendships = Friendships(),
   pub readonly swaps_made: Int = 0,
   night: Int = 1,
+  bookings: List<Booking> = [],  // tonight's
   homes: Homes,
   rng: random.Rng,
   yet_to_call: List<Person>,  // who hasn't finished a call tonight, in order
@@ -327,6 +329,8 @@ pub fn Town.tick(edit self) -> List<Event> {
     }
   }
 
+  if @is_happy() { @bookings.clear() }
+
   if @ticks_to_next_call > 0 {
     @ticks_to_next_call -= 1
     return events
@@ -334,8 +338,7 @@ pub fn Town.tick(edit self) -> List<Event> {
 
   if @yet_to_call.is_empty() {
     events.push(:morning(@night))
-    @night = @night.saturating_add(1)
-    @yet_to_call = everyone_shuffled(edit @rng)
+    @begin_next_night()
   }
 
   if @yet_to_call.first_where(person => @call_with(:person(person)) is none) is some(caller) {
@@ -345,6 +348,21 @@ pub fn Town.tick(edit self) -> List<Event> {
 
   events
 }
+
+fn Town.begin_next_night(edit self) {
+  @night = @night.saturating_add(1)
+  @yet_to_call = everyone_shuffled(edit @rng)
+  if @is_happy() { return }
+  @bookings = bookings.draw(@friendships.all, edit @rng).map(pair => @booking_for(pair))
+}
+
+fn Town.booking_for(self, pair: Friendship) -> Booking {
+  number = @number_of(pair.helper)
+  crossed_by: Text? = @number_credits.get(number)
+  Booking { caller: pair.needer, friend: pair.helper, number, crossed_by }
+}
+
+pub fn Town.waiting_bookings(self) -> [Booking] { @bookings }
 
 fn Town.call_with(self, subscriber: Subscriber) -> Scene? {
   @scene_of(try @exchange.call_on(@homes.line_of(subscriber)))
