@@ -2,7 +2,7 @@
 must not panic
 
 import unicode
-import ./bookings { Booking }
+import ./bookings { Booking, Outcome }
 import ./cast { Person }
 import ./friendships { Friendship }
 import ./streets
@@ -61,14 +61,34 @@ pub fn changes(before: Town, after: Town, callers: [Person], mood: Mood) -> Text
 
 pub fn list_bookings(town: Town) -> Text {
   rows = town.waiting_bookings().map(booking => booking_row(town, booking))
-  if rows.is_empty() { return "No booking is waiting." }
+  if rows.is_empty() { return "No booking is waiting. {complaints(town)}" }
   headings: List<Text> = ["CALLER", "FRIEND", "BOOKED", "REACHES", "FRIEND IS AT"]
-  unicode.format_table([headings] + rows, []).trim_end()
+  wait: Text = if town.hour is :hush(steps_left) {
+    countdown(steps_left)
+  } else {
+    people = town.people_yet_to_call().with_noun("person", "people")
+    "Before the hush and midnight: {people} yet to call."
+  }
+
+  unicode.format_table([headings] + rows, []) + "{wait} {complaints(town)}"
 }
 
 fn booking_row(town: Town, booking: Booking) -> List<Text> {
   Booking { caller, friend, number, .. } = booking
   ["{caller}", "{friend}", "{number}", "{town.reached_by(number)}", "{town.number_of(friend)}"]
+}
+
+fn countdown(steps: Int) -> Text { "Midnight is {steps.with_noun("step", "steps")} away." }
+
+pub fn complaints(town: Town) -> Text { "Complaints: {town.complaints}." }
+
+pub fn hush_news() -> Text {
+  "A hush falls on the town. {countdown(town.hush_steps)} (Type: bookings)"
+}
+
+pub fn midnight_news(town: Town, outcomes: [Outcome]) -> Text {
+  kept = outcomes.count(outcome => outcome.is_kept)
+  "Midnight. Bookings kept: {kept} of {outcomes.size}. {complaints(town)}"
 }
 
 // A lamp lights once for each call, when its last digit has been routed.

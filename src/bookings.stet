@@ -15,6 +15,9 @@ pub data Booking {
   crossed_by: Text?,  // who had the credit for it then
 }
 
+// How a booking stood at midnight.
+pub data Outcome { booking: Booking, is_kept: Bool }
+
 // Picks the friendships in which the one who was helped books a call to their helper.
 pub fn draw(pairs: [Friendship], edit rng: random.Rng) -> List<Friendship> {
   var candidates = copy pairs, chosen = List<Friendship>()

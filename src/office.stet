@@ -74,8 +74,11 @@ pub fn Office.run(edit self, edit tx: Tx, name: Name, command: Command) {
 }
 
 fn Office.listen(edit self, name: Name, subscriber: Subscriber) -> Text {
-  scene = @town.plug_in(subscriber)
-    else return "Nobody is calling {subscriber.title()}, and a recording makes no calls."
+  scene = @town.plug_in(subscriber) else return match subscriber {
+    :person(person) => "{person.title()} is keeping the line free for the booked calls."
+    :recording(_) => "Nobody is calling {subscriber.title()}, and a recording makes no calls."
+  }
+
   @operators.plug_in(name, scene.caller)
   script.so_far(scene).map(passage => @overhear(passage)).join("\n")
 }
@@ -141,6 +144,8 @@ pub fn Office.tick(edit self, edit tx: Tx) {
         @operators.tell_all(edit tx, board.good_news(@town, pair))
       }
       :happy_ending => @publish(edit tx, @report.to_last_edition(@town))
+      :hush => @operators.tell_all(edit tx, board.hush_news())
+      :midnight(outcomes) => @operators.tell_all(edit tx, board.midnight_news(@town, outcomes))
       :morning(night) => {
         if @town.is_happy() { continue }  // The souvenir edition stays on the desk.
         @publish(edit tx, @report.to_edition(@town, night, @notebook.best_lead(@town)))

@@ -303,9 +303,9 @@ test "the first booking is made at the dawn after the first friendship" {
   var office = office_with_ann(1)
   for line in ["swap 231 232", "listen bram"] { _ = office.type_in(line) }
   _ = office.pass_until("are friends")
-  expect office.type_in("bookings") == "No booking is waiting.\n"
+  expect office.type_in("bookings") == "No booking is waiting. Complaints: 0.\n"
 
-  _ = office.pass_until("The Bugle is out")
+  expect not office.pass_until("The Bugle is out").contains("Midnight")
   expect office.unwrapped_paper().contains("BOOKED FOR MIDNIGHT. Bram to Odile at 231. ")
 }
 
@@ -320,9 +320,80 @@ test "a booking keeps its number, and a swap that moves it says whom the caller 
   expect office.type_in("bookings") == """
     CALLER  FRIEND  BOOKED  REACHES  FRIEND IS AT
     Bram    Odile   231     Una      131
+    Before the hush and midnight: 24 people yet to call. Complaints: 0.
 
     """
   expect office.type_in("try 2 1").ends_with("booked call to Odile at 231 would get Odile.\n")
+}
+
+// The hush of night 2 has just been announced.
+fn office_in_hush() -> Office {
+  var office = office_with_booking()
+  _ = office.pass_until("A hush falls on the town. Midnight is 20 steps away.")
+  office
+}
+
+test "midnight comes twenty steps after the hush, and the paper as the booked call ends" {
+  var office = office_in_hush()
+  _ = office.pass(6)
+  expect office.pass(12) == ""
+  expect office.type_in("bookings").ends_with("Midnight is 2 steps away. Complaints: 0.\n")
+  expect office.pass(1) == ""
+  expect office.type_in("bookings").ends_with("Midnight is 1 step away. Complaints: 0.\n")
+  expect office.pass(1) == "Midnight. Bookings kept: 1 of 1. Complaints: 0.\n"
+  expect office.type_in("bookings") == "No booking is waiting. Complaints: 0.\n"
+  expect office.pass(5) == "* Bram the baker dials 231 for a chat with Odile.\n"
+  expect office.pass(1).starts_with("The Bugle is out")
+  expect office.unwrapped_paper().contains("Of 25 calls")
+}
+
+test "a swap just before midnight breaks a booking, and swapping back just after is too late" {
+  var office = office_in_hush()
+  _ = office.pass(19)
+  _ = office.type_in("swap 1 2")
+  expect office.pass(1) == "Midnight. Bookings kept: 0 of 1. Complaints: 1.\n"
+  expect office.type_in("swap 1 2") == "You cross 1 and 2. That moves 18 numbers.\n"
+  expect office.pass(3) == "* Bram the baker dials 231 for Odile, but gets Una.\n"
+  _ = office.pass_until("The Bugle is out")
+  expect office.type_in("bookings").ends_with("Complaints: 1.\n")
+}
+
+test "a swap just after midnight breaks nothing" {
+  var office = office_in_hush()
+  _ = office.pass_until("Midnight. Bookings kept: 1 of 1. Complaints: 0.")
+  _ = office.type_in("swap 1 2")
+  expect office.pass(3) == "* Bram the baker dials 231 for a chat with Odile.\n"
+  _ = office.pass_until("The Bugle is out")
+  expect office.type_in("bookings").ends_with("Complaints: 0.\n")
+}
+
+test "a booked call that makes a friendship is still a complaint" {
+  var office = office_in_hush(), tx = Tx.for_test()
+  expect office.join(edit tx, "Bob")
+  for line in ["swap 1 2", "swap 231 232"] { office.run(edit tx, "Bob", commands.parse(line)) }
+  expect office.pass_until("The Bugle is out").contains("""
+    Midnight. Bookings kept: 0 of 1. Complaints: 1.
+    * Bram the baker dials 231 for Odile, but gets Ida.
+    *** Ida the librarian and Bram the baker are friends!
+    *** Operator Bob crossed the wires.
+    """)
+  expect office.town.waiting_bookings().size == 1
+}
+
+test "listening prompts no call from the hush until the paper" {
+  var office = office_in_hush()
+  refusal = "Amos the ferryman is keeping the line free for the booked calls.\n"
+  _ = office.pass(10)
+  expect office.type_in("listen amos") == refusal
+  expect office.type_in("listen clock").starts_with("Nobody is calling the speaking clock")
+  expect office.pass(10) == "Midnight. Bookings kept: 1 of 1. Complaints: 0.\n"
+
+  expect office.type_in("listen odile").contains("keeping the line free")
+  expect office.type_in("listen bram") == "Bram the baker lifts the receiver and dials 231.\n"
+  expect office.pass(5).contains("ringing Odile")
+  expect office.type_in("listen amos") == refusal
+  expect office.pass(1).contains("(click)\nThe Bugle is out")
+  expect office.type_in("listen amos").starts_with("Amos the ferryman lifts the receiver")
 }
 
 test "a finished town has no bookings" {

@@ -2,7 +2,7 @@
 must not panic
 
 import random
-import ./bookings { Booking }
+import ./bookings { Booking, Outcome }
 import ./cast { Person, Subscriber }
 import ./exchange { Call, Exchange, Stage }
 import ./friendships { Friendship, Friendships }
@@ -10,6 +10,11 @@ import ./homes { Homes }
 import ./wiring { Line, Number, Swap, Wiring }
 
 const ticks_between_calls = 5
+pub const hush_steps = 20
+
+// Only a night with bookings gets past the evening, which is when ordinary calls begin.
+pub type Hour = evening | hush(steps_left: Countdown) | after_midnight
+pub type Countdown = Int where 1 <= it <= hush_steps
 
 // Why someone is calling: about their trouble, or to chat with a friend.
 pub type Errand = trouble | chat(friend: Person)
@@ -44,12 +49,20 @@ pub fn Scene.intended(self) -> Subscriber {
 
 pub fn Scene.is_astray(self) -> Bool { @answerer != @intended() }
 
-pub type Event = call(Scene) | friendship(Friendship) | happy_ending | morning(after_night: Int)
+pub type Event =
+  | call(Scene)
+  | friendship(Friendship)
+  | happy_ending
+  | hush
+  | midnight(outcomes: List<Outcome>)
+  | morning(after_night: Int)
 
 pub type Town {
   pub readonly exchange: Exchange = Exchange(),
   pub readonly friendships: Friendships = Friendships(),
   pub readonly swaps_made: Int = 0,
+  pub readonly complaints: Int = 0,
+  pub readonly hour: Hour = :evening,
   night: Int = 1,
   bookings: List<Booking> = [],  // tonight's
   homes: Homes,
@@ -294,6 +307,18 @@ pub fn Town.tick(edit self) -> List<Event> {
       == (@friendships.all.has(pair) and not (old @friendships.all).has(pair))
   }
 
+  events = @move_calls()
+
+  // Once the last trouble is mended, the bookings lapse and any hush ends.
+  if @is_happy() {
+    @hour = :evening
+    @bookings.clear()
+  }
+
+  events + @keep_time()
+}
+
+fn Town.move_calls(edit self) -> List<Event> {
   var events = List<Event>()
   calls = @exchange.step()
   for at, call in calls {
@@ -329,16 +354,37 @@ pub fn Town.tick(edit self) -> List<Event> {
     }
   }
 
-  if @is_happy() { @bookings.clear() }
+  events
+}
 
-  if @ticks_to_next_call > 0 {
-    @ticks_to_next_call -= 1
-    return events
-  }
+// Counts down to whatever comes next: an ordinary call, the hush, midnight or the morning.
+fn Town.keep_time(edit self) -> List<Event> {
+  var events = List<Event>()
+  match @hour {
+    :evening => {
+      if @ticks_to_next_call > 0 {
+        @ticks_to_next_call -= 1
+        return []
+      }
 
-  if @yet_to_call.is_empty() {
-    events.push(:morning(@night))
-    @begin_next_night()
+      if @yet_to_call.is_empty() {
+        if not @bookings.is_empty() {
+          @hour = :hush(hush_steps)
+          return [:hush]
+        }
+
+        events.push(@dawn())
+      }
+    }
+    :hush(steps_left) => {
+      if steps_left == 1 { return @strike_midnight() }
+      @hour = :hush(steps_left - 1)
+      return []
+    }
+    :after_midnight => {
+      if not @exchange.calls.is_empty() { return [] }
+      events.push(@dawn())
+    }
   }
 
   if @yet_to_call.first_where(person => @call_with(:person(person)) is none) is some(caller) {
@@ -349,11 +395,17 @@ pub fn Town.tick(edit self) -> List<Event> {
   events
 }
 
-fn Town.begin_next_night(edit self) {
+// Begins the next night, and returns the news that this one is over.
+fn Town.dawn(edit self) -> Event {
+  morning = Event.morning(@night)
   @night = @night.saturating_add(1)
+  @hour = :evening
   @yet_to_call = everyone_shuffled(edit @rng)
-  if @is_happy() { return }
-  @bookings = bookings.draw(@friendships.all, edit @rng).map(pair => @booking_for(pair))
+  if not @is_happy() {
+    @bookings = bookings.draw(@friendships.all, edit @rng).map(pair => @booking_for(pair))
+  }
+
+  morning
 }
 
 fn Town.booking_for(self, pair: Friendship) -> Booking {
@@ -362,22 +414,46 @@ fn Town.booking_for(self, pair: Friendship) -> Booking {
   Booking { caller: pair.needer, friend: pair.helper, number, crossed_by }
 }
 
-pub fn Town.waiting_bookings(self) -> [Booking] { @bookings }
+// Judges every booking by the wiring as it stands, and dials them all.
+fn Town.strike_midnight(edit self) -> List<Event> {
+  outcomes = @bookings.map(booking => Outcome { booking, is_kept: @keeps(booking) })
+  @complaints = @complaints.saturating_add(outcomes.count(outcome => not outcome.is_kept))
+  @hour = :after_midnight
+
+  var events: List<Event> = [:midnight(outcomes)]
+  for booking in copy @bookings {
+    jotting = Jotting { number: booking.number, crossed_by: booking.crossed_by }
+    events.push(:call(@dial(booking.caller, :chat(booking.friend), jotting)))
+  }
+
+  events
+}
+
+fn Town.keeps(self, booking: Booking) -> Bool {
+  @reached_by(booking.number) == :person(booking.friend)
+}
+
+pub fn Town.waiting_bookings(self) -> [Booking] {
+  if @hour is :after_midnight { [] } else { @bookings }
+}
+
+pub fn Town.people_yet_to_call(self) -> Int { @yet_to_call.size }
 
 fn Town.call_with(self, subscriber: Subscriber) -> Scene? {
   @scene_of(try @exchange.call_on(@homes.line_of(subscriber)))
 }
 
 // Returns the call that's on a subscriber's line. If there's none, the click of the operator's plug
-// reminds a person to make theirs, so that players needn't wait for it.
+// reminds a person to make theirs, so that players needn't wait for it. From the hush until the
+// morning, they keep the line free instead.
 pub fn Town.plug_in(edit self, subscriber: Subscriber) -> Scene? {
-  // It's that subscriber's call, and only a recording can be without one.
+  // It's that subscriber's call, and in the evening only a recording can be without one.
   claim if result is some(scene) {
     subscriber == :person(scene.caller)
       or (scene.answerer == subscriber and scene.stage is :talking(_, _))
   }
 
-  claim if subscriber is :person(_) { result is not none }
+  claim if subscriber is :person(_) and old @hour is :evening { result is not none }
   claim if result is some(scene) { exchange.is_on_the_way(scene.stage, scene.line) }
 
   // The call is really in the exchange, and isn't over.
@@ -386,6 +462,7 @@ pub fn Town.plug_in(edit self, subscriber: Subscriber) -> Scene? {
   }
 
   if @call_with(subscriber) is some(scene) { return scene }
+  if @hour is not :evening { return none }
   @start_call(try subscriber.as_person())
 }
 
@@ -401,6 +478,10 @@ fn Town.start_call(edit self, caller: Person) -> Scene {
     :chat(friend) => @jotted_numbers.get((caller, friend)) else panic("friends trade numbers")
   }
 
+  @dial(caller, errand, jotting)
+}
+
+fn Town.dial(edit self, caller: Person, errand: Errand, jotting: Jotting) -> Scene {
   // A number that was taken down before its swap was undone goes astray, though it may now have no
   // credit of its own.
   number = jotting.number

@@ -27,12 +27,13 @@ test "a call that a listener prompts is that person's call for the night" (seed:
 }
 
 // `prompts` says who is listened to before each step, and repeats, so the lines may never be quiet.
-test "morning comes soon after everyone has finished a call, and never before" (
+test "morning or the hush comes soon after everyone has finished a call, and never before" (
   seed: u64,
   swaps: List<Swap>,
   prompts: List<List<Person>>,
 ) {
   var town = Town(seed), finished = Set<Person>(), steps_waited = 0, mornings = 0
+  var hushed_at: Int? = none
   for swap in swaps { town.swap(swap, "Ann") }
 
   for step in 0..300 {
@@ -42,15 +43,22 @@ test "morning comes soon after everyone has finished a call, and never before" (
 
     for event in town.tick() {
       if event is :call(scene) and scene.stage.is_last() { finished.add(scene.caller) }
+      if event is :hush {
+        expect finished.size == 24 and hushed_at is none
+        hushed_at = step
+      }
+
       if event is :morning(_) {
         expect finished.size == 24
         finished = Set()
+        hushed_at = none
         mornings += 1
       }
     }
 
-    steps_waited = if finished.size == 24 { steps_waited + 1 } else { 0 }
+    steps_waited = if finished.size == 24 and hushed_at is none { steps_waited + 1 } else { 0 }
     expect steps_waited < 5
+    if hushed_at is some(start) { expect step - start < 20 + 6 }
   }
 
   expect mornings >= 2
@@ -245,9 +253,56 @@ test "a number's own credit comes before the credit that it was taken down with"
   expect town.credit_for(Friendship { needer: :ida, helper: :bram }) == "Di"
 }
 
+// ## Booked calls
+
+fn Town.tick_until(edit self, is_awaited: fn(Event) -> Bool) {
+  while not @tick().any(is_awaited) {}
+}
+
+test "a booked number that has lost its credit goes by the credit that it had at dawn" {
+  var town = Town(1)
+  town.introduce(:bram, :odile)
+  town.swap(Swap { at: :street(2, 3), one: 1, other: 2 }, "Ann")
+  town.swap(Swap { at: :main, one: 1, other: 2 }, "Bob")
+  town.tick_until(event => event is :hush)
+  town.swap(Swap { at: :main, one: 1, other: 2 }, "Cy")
+  expect town.number_credits.is_empty() and town.friendships.helper_of(:ida) is none
+
+  town.tick_until(event => event is :morning(_))
+  expect town.credit_for(Friendship { needer: :ida, helper: :bram }) == "Bob"
+}
+
+test "a booked number stays as it was when its caller learns a newer one" {
+  var town = Town(1)
+  town.introduce(:bram, :odile)
+  town.tick_until(event => event is :morning(_))
+  town.swap(Swap { at: :main, one: 2, other: 3 }, "Ann")
+  town.tick_until(event => event is :midnight(_))
+  expect "{town.jotted_numbers[(:bram, :odile)].number}" == "331"
+  expect town.exchange.calls.map(call => "{call.number}") == ["231"]
+}
+
+test "calls that are under way at the hush finish before midnight" {
+  var town = Town(1)
+  town.introduce(:bram, :odile)
+  town.tick_until(event => event is :morning(_))
+
+  // Everyone else lifts the receiver just before the night's last remark.
+  last = town.yet_to_call.last() else panic("the night has only begun")
+  town.tick_until(event => event is :call(scene) and scene.caller == last)
+  for _ in 0..5 { _ = town.tick() }
+  for person in Person.all { _ = town.plug_in(:person(person)) }
+  expect town.tick().has(:hush) and town.exchange.calls.size == 22
+
+  town.tick_until(event => event is :midnight(_))
+  for _ in 0..3 { _ = town.tick() }
+  expect town.call_with(:person(:odile))?.caller == :bram and town.complaints == 0
+}
+
 // ## The town against a plain model of NOTES.md
 
 data Dialed { answerer: Subscriber, friend: Person?, crossed_by: Text? }
+data Booked { friend: Person, number: Text, crossed_by: Text? }
 
 // Numbers are text here, and there are no lines or switches.
 type Model {
@@ -258,6 +313,9 @@ type Model {
   taken_down: Map<(Person, Person), (Text, Text?)> = Map(),  // a number, and its credit then
   calls: Map<Person, Dialed> = Map(),
   credits: Map<Friendship, Text> = Map(),  // oldest first
+  booked: Map<Person, Booked> = Map(),     // by caller
+  steps_since_hush: Int? = none,
+  complaints: Int = 0,
 }
 
 fn Model.swap(edit self, swap: Swap, operator: Str) {
@@ -284,15 +342,22 @@ fn Model.is_helped(self, person: Person) -> Bool {
   @credits.any((pair, _) => pair.needer == person)
 }
 
-fn Model.take_down(edit self, person: Person, friend: Person) {
+fn Model.number_of(self, person: Person) -> Text {
   for number, subscriber in @directory {
-    if subscriber == :person(friend) {
-      @taken_down[(person, friend)] = (number, @moved_by.get(number))
-    }
+    if subscriber == :person(person) { return number }
   }
+
+  panic("everyone has a number")
+}
+
+fn Model.take_down(edit self, person: Person, friend: Person) {
+  number = @number_of(friend)
+  @taken_down[(person, friend)] = (number, @moved_by.get(number))
 }
 
 fn Model.dial(edit self, scene: Scene) {
+  expect @steps_since_hush is none
+
   number = "{scene.number}"
   friend: Person? = if scene.errand is :chat(person) { person } else { none }
   expect (friend is not none) == @is_helped(scene.caller)
@@ -313,6 +378,10 @@ fn Model.hear(edit self, scene: Scene) {
   call = copy @calls[scene.caller]
   expect scene.answerer == call.answerer
   expect scene.crossed_by == call.crossed_by
+  if @is_after_midnight() and scene.stage is :busy(_) {
+    expect call.answerer != :person(@booked[scene.caller].friend)
+  }
+
   if scene.stage is not :busy(_) | :talking(_, 3) { return }
 
   @calls.swap_remove(scene.caller)
@@ -331,6 +400,62 @@ fn Model.hear(edit self, scene: Scene) {
   }
 }
 
+fn Model.is_after_midnight(self) -> Bool { @steps_since_hush is some(steps) and steps >= 20 }
+
+// The draw is random, so the model takes the town's pairs, and checks that the rules allow them.
+fn Model.book(edit self, drawn: [Booking]) {
+  @steps_since_hush = none
+  @booked = Map()
+  var people = Set<Person>()
+  for Booking { caller, friend, number, .. } in drawn {
+    expect @credits.has(Friendship { needer: caller, helper: friend })
+    expect people.add(caller) and people.add(friend) and "{number}" == @number_of(friend)
+    @booked[caller] = Booked { friend, number: "{number}", crossed_by: @moved_by.get("{number}") }
+  }
+
+  has_room = @credits.any((pair, _) => not people.has(pair.needer) and not people.has(pair.helper))
+  expect drawn.size == 3 or (drawn.size < 3 and not has_room)
+}
+
+// Dials the booked calls, and returns whether each caller's booking is kept.
+fn Model.strike_midnight(edit self) -> Map<Person, Bool> {
+  expect @calls.is_empty()
+  var kept = Map<Person, Bool>()
+  for caller, Booked { friend, number, crossed_by: credit_at_dawn } in @booked {
+    crossed_by: Text? = @moved_by.get(number) else credit_at_dawn
+    @calls[caller] = Dialed { answerer: @directory[number], friend, crossed_by }
+    kept[caller] = @directory[number] == :person(friend)
+    if not kept[caller] { @complaints += 1 }
+  }
+
+  kept
+}
+
+fn Model.tick(edit self, edit town: Town) {
+  if edit @steps_since_hush is some(steps) { steps += 1 }
+  due = if @steps_since_hush == 20 { @strike_midnight() } else { Map<Person, Bool>() }
+  var reported = Map<Person, Bool>()
+  for event in town.tick() {
+    match event {
+      :call(scene) => @hear(scene)
+      :hush => {
+        expect @steps_since_hush is none and not @booked.is_empty()
+        @steps_since_hush = 0
+      }
+      :midnight(outcomes) => reported = Map.of(outcomes, it => (it.booking.caller, it.is_kept))
+      :morning(_) => {
+        expect @booked.is_empty() or (@is_after_midnight() and @calls.is_empty())
+        @book(town.waiting_bookings())
+      }
+      :friendship(_) | :happy_ending => {}
+    }
+  }
+
+  expect reported == due and town.complaints == @complaints
+  expect town.exchange.calls.size == @calls.size
+  expect not (@is_after_midnight() and @calls.is_empty())
+}
+
 // Each of these is helped by the next. With so few, their calls and friendships often overlap.
 const regulars: [Person; 5] = [:ida, :bram, :odile, :felix, :greta]
 
@@ -343,6 +468,7 @@ type Move =
   | send_to_helper(Regular)
   | listen(Regular)
   | wait(Ticks)
+  | wait_for_hush
 
 // Makes a move in both, and compares them.
 fn Model.play(edit self, edit town: Town, move: Move, operator: Str) {
@@ -362,11 +488,15 @@ fn Model.play(edit self, edit town: Town, move: Move, operator: Str) {
         @play(edit town, :swap(swap), operator)
       }
     }
-    :listen(at) => @hear(town.plug_in(:person(regulars[at])) else panic("a person has a call"))
-    :wait(ticks) => for _ in 0..ticks {
-      for event in town.tick() {
-        if event is :call(scene) { @hear(scene) }
+    :listen(at) => match town.plug_in(:person(regulars[at])) {
+      some(scene) => @hear(scene)
+      none => {
+        expect @steps_since_hush is not none and not @calls.has(regulars[at])
       }
+    }
+    :wait(ticks) => for _ in 0..ticks { @tick(edit town) }
+    :wait_for_hush => while not @credits.is_empty() and @steps_since_hush is none {
+      @tick(edit town)
     }
   }
 
@@ -374,7 +504,10 @@ fn Model.play(edit self, edit town: Town, move: Move, operator: Str) {
   for pair, credit in @credits { expect town.credit_for(pair) == credit }
 }
 
-test "calls, friendships and credit agree with a plain model" (seed: u64, moves: List<Move>) {
+test "calls, bookings, friendships and credit agree with a plain model" (
+  seed: u64,
+  moves: List<Move>,
+) {
   var town = Town(seed)
   printed = Map.of(wiring.all_numbers, number => ("{number}", town.reached_by(number)))
   var model = Model { printed, directory: printed }
