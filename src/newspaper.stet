@@ -1,7 +1,7 @@
 // The Muddlecombe Bugle, which comes out each morning with the results of the night's calls.
 import unicode/wrapping
 import ./board
-import ./bookings { Booking }
+import ./bookings { Booking, Outcome }
 import ./cast { Person }
 import ./friendships { Friendship }
 import ./stories
@@ -10,8 +10,8 @@ import ./town { Scene, Town }
 const page_width = 72
 const max_mishaps = 3
 
-// The advertiser's small ad gives away what they offer.
-pub data Edition { headline: Text, text: Text, advertiser: Person? }
+// Each advertiser's small ad gives away what they offer.
+pub data Edition { headline: Text, text: Text, advertisers: List<Person> }
 
 // What a reporter has gathered since the last edition.
 pub type Report {
@@ -22,6 +22,7 @@ pub type Report {
   pub readonly friendships: List<Friendship> = [],
   mishaps: Map<Person, Scene> = Map(),  // each caller's latest
   chats: Set<Person> = Set(),           // who got through to a friend
+  outcomes: List<Outcome> = [],         // of the night's bookings
 }
 
 pub fn Report.new() -> Report { Report {} }
@@ -29,6 +30,10 @@ pub fn Report.new() -> Report { Report {} }
 pub fn Report.note_swap(edit self) { @swaps += 1 }
 
 pub fn Report.note_friendship(edit self, pair: Friendship) { @friendships.push(pair) }
+
+pub fn Report.note_midnight(edit self, take outcomes: List<Outcome>) { @outcomes = outcomes }
+
+pub fn Report.ads_earned(self) -> Size { 1 + @outcomes.count(outcome => outcome.is_kept) }
 
 // A call is news once it has ended.
 pub fn Report.note_call(edit self, scene: Scene) {
@@ -51,7 +56,7 @@ pub fn first_edition(town: Town) -> Edition {
     + "the wrong person. Bram the baker is believed to have rung the weather line 400 nights "
     + "running. The Exchange reminds its new operators that on no account are they to listen in, "
     + "or to cross the wires."
-  print(town, "Welcome edition", "TOWN STILL DIALING WRONG NUMBERS", [story], :odile)
+  print(town, "Welcome edition", "TOWN STILL DIALING WRONG NUMBERS", [story], [:odile])
 }
 
 // No morning edition follows this one, so it has the friendships that are still to be reported.
@@ -76,10 +81,10 @@ pub fn Report.to_last_edition(self, town: Town) -> Edition {
   }
 
   articles.extend([thanks, notice])
-  print(town, "Souvenir edition", "NO SUCH THING AS A WRONG NUMBER", articles, none)
+  print(town, "Souvenir edition", "NO SUCH THING AS A WRONG NUMBER", articles, [])
 }
 
-pub fn Report.to_edition(self, town: Town, night: Int, advertiser: Person?) -> Edition {
+pub fn Report.to_edition(self, town: Town, night: Int, advertisers: [Person]) -> Edition {
   proved require every pair in @friendships { town.friendships.all.has(pair) }
 
   var articles = List<Text>()
@@ -99,6 +104,10 @@ pub fn Report.to_edition(self, town: Town, night: Int, advertiser: Person?) -> E
     articles.push("SOCIETY. Heard laughing on the telephone with friends: {names}.")
   }
 
+  if not @outcomes.is_empty() {
+    articles.push("{@midnight_story()} {board.complaints(town)}")
+  }
+
   articles.push(@figures())
 
   waiting = town.waiting_bookings()
@@ -106,7 +115,7 @@ pub fn Report.to_edition(self, town: Town, night: Int, advertiser: Person?) -> E
     articles.push("BOOKED FOR MIDNIGHT. {waiting.map(describe).join("; ")}.")
   }
 
-  print(town, "The morning after night {night}", @headline(), articles, advertiser)
+  print(town, "The morning after night {night}", @headline(), articles, advertisers)
 }
 
 fn Report.headline(self) -> Text {
@@ -141,6 +150,14 @@ fn mishap_story(scene: Scene) -> Text {
 
 fn describe(booking: Booking) -> Text { "{booking.caller} to {booking.friend} at {booking.number}" }
 
+fn Report.midnight_story(self) -> Text {
+  sentences: List<Text> = @outcomes.map(outcome => {
+    "{describe(outcome.booking)} was {if outcome.is_kept { "kept" } else { "broken" }}."
+  })
+
+  "LAST NIGHT'S BOOKINGS. {sentences.join(" ")}"
+}
+
 fn Report.figures(self) -> Text {
   "AT THE EXCHANGE. Of {@calls.with_noun("call", "calls")}, {@calls_astray} went astray and "
     + "{@busy_tones} got the busy tone. Engineers found "
@@ -151,7 +168,7 @@ fn small_ad(person: Person) -> Text {
   "SMALL ADS. {person.title()} {stories.about(person.offers).talent}. Nobody ever asks."
 }
 
-fn print(town: Town, date: Str, headline: Str, articles: [Text], advertiser: Person?) -> Edition {
+fn print(town: Town, date: Str, headline: Str, articles: [Text], advertisers: [Person]) -> Edition {
   rule = "=".repeat(page_width)
   var rows: List<Text> = [
     rule,
@@ -161,14 +178,14 @@ fn print(town: Town, date: Str, headline: Str, articles: [Text], advertiser: Per
     centered(headline),
   ]
   var paragraphs = copy articles
-  if advertiser is some(person) { paragraphs.push(small_ad(person)) }
+  for person in advertisers { paragraphs.push(small_ad(person)) }
   for paragraph in paragraphs {
     rows.push("")
     rows.append(wrapping.at_spaces(paragraph, F64(page_width), word => F64(word.size)))
   }
 
   rows.extend(["", centered(board.progress(town)), rule])
-  Edition { headline, text: rows.join("\n"), advertiser }
+  Edition { headline, text: rows.join("\n"), advertisers }
 }
 
 fn centered(text: Str) -> Text { text.pad_start((page_width + text.size) / 2) }

@@ -3,7 +3,7 @@ import ./helpers { busy, goodbye, hello, scene }
 fn edition_of(scenes: [Scene]) -> Edition {
   var report = Report()
   for call in scenes { report.note_call(call) }
-  report.to_edition(Town(1), 1, none)
+  report.to_edition(Town(1), 1, [])
 }
 
 fn unwrapped(edition: Edition) -> Text { edition.text.words().list().join(" ") }
@@ -53,7 +53,7 @@ test "each of a night's friendships gets its story" {
   town = town_with_three_friendships()
   var report = Report()
   for pair in town.friendships.all { report.note_friendship(pair) }
-  text = unwrapped(report.to_edition(town, 1, none))
+  text = unwrapped(report.to_edition(town, 1, []))
   expect town.friendships.all.all(pair => text.count(headline_of(pair)) == 1)
   expect text.count("Operator Ann denies") == 1 and text.count("Operator Bob denies") == 2
 }

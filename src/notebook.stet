@@ -25,13 +25,13 @@ fn Notebook.open_offers(self, town: Town) -> List<Person> {
   )
 }
 
-// Picks someone whose offer is still a secret, and if it can, one that a known need is waiting for.
-pub fn Notebook.best_lead(self, town: Town) -> Person? {
+// Picks people whose offers are still a secret, and first those that a known need is waiting for.
+pub fn Notebook.best_leads(self, town: Town, count: Size) -> List<Person> {
   unknown = Person.all.filter(
     person => not @clues.has(:offer(person)) and not town.friendships.has_helped(person)
   )
   wanted = @open_needs(town).map(person => person.needs)
-  unknown.first_where(person => wanted.has(person.offers)) else unknown.first()
+  unknown.sorted_by(person => not wanted.has(person.offers)).first_items(count)
 }
 
 pub fn Notebook.page(self, town: Town) -> Text {

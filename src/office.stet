@@ -90,7 +90,7 @@ fn Office.overhear(edit self, passage: Passage) -> Text {
 }
 
 fn Office.read_paper(edit self) -> Text {
-  if @edition.advertiser is some(person) { @notebook.add(:offer(person)) }
+  for person in @edition.advertisers { @notebook.add(:offer(person)) }
   @edition.text
 }
 
@@ -145,10 +145,14 @@ pub fn Office.tick(edit self, edit tx: Tx) {
       }
       :happy_ending => @publish(edit tx, @report.to_last_edition(@town))
       :hush => @operators.tell_all(edit tx, board.hush_news())
-      :midnight(outcomes) => @operators.tell_all(edit tx, board.midnight_news(@town, outcomes))
+      :midnight(outcomes) => {
+        @report.note_midnight(outcomes)
+        @operators.tell_all(edit tx, board.midnight_news(@town, outcomes))
+      }
       :morning(night) => {
         if @town.is_happy() { continue }  // The souvenir edition stays on the desk.
-        @publish(edit tx, @report.to_edition(@town, night, @notebook.best_lead(@town)))
+        advertisers = @notebook.best_leads(@town, @report.ads_earned())
+        @publish(edit tx, @report.to_edition(@town, night, advertisers))
         @report = Report()
       }
     }

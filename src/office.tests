@@ -1,5 +1,7 @@
+import ./bookings { Booking }
 import ./cast { Person }
 import ./stories
+import ./wiring { Number }
 
 // Runs a command for Ann, and returns all that she has been sent.
 fn Office.send(edit self, command: Command) -> Text {
@@ -394,6 +396,83 @@ test "listening prompts no call from the hush until the paper" {
   expect office.type_in("listen amos") == refusal
   expect office.pass(1).contains("(click)\nThe Bugle is out")
   expect office.type_in("listen amos").starts_with("Amos the ferryman lifts the receiver")
+}
+
+test "a kept booking earns a second small ad, and reading the paper notes both" {
+  var office = office_in_hush()
+  _ = office.pass_until("The Bugle is out")
+  expect not office.send(:notes).contains("Amos")
+
+  paper = office.unwrapped_paper()
+  expect paper.contains("BOOKINGS. Bram to Odile at 231 was kept. Complaints: 0.")
+  expect paper.count("SMALL ADS") == 2
+  notes = office.send(:notes)
+  for talent in ["dreams in Portuguese", "has six kittens"] {
+    expect paper.contains(talent) and notes.contains(talent)
+  }
+}
+
+test "a broken booking earns no ad, and the next is for the friend's new number" {
+  var office = office_in_hush()
+  _ = office.type_in("swap 1 2")
+  _ = office.pass_until("The Bugle is out")
+  paper = office.unwrapped_paper()
+  expect paper.contains("BOOKINGS. Bram to Odile at 231 was broken. Complaints: 1.")
+  expect paper.count("SMALL ADS") == 1
+  expect paper.contains("BOOKED FOR MIDNIGHT. Bram to Odile at 131.")
+
+  _ = office.pass_until("Midnight. Bookings kept: 1 of 1. Complaints: 1.")
+  _ = office.pass_until("The Bugle is out")
+  expect office.unwrapped_paper()
+    .contains("BOOKINGS. Bram to Odile at 131 was kept. Complaints: 1.")
+}
+
+test "small ads go first to the talents that overheard callers need, while any is a secret" {
+  var office = office_with_booking()
+  for person in [Person.kit, Person.nell] { office.notebook.add(:need(person)) }
+  expect office.notebook.best_leads(office.town, 4) == [:jasper, :rosa, :amos, :bram]
+
+  for person in Person.all {
+    if person is not :amos | :odile { office.notebook.add(:offer(person)) }
+  }
+
+  _ = office.pass_until("The Bugle is out")
+  expect office.edition.advertisers == [:amos]
+}
+
+// This many troubles are mended, and the hush of a night with three bookings has just begun.
+fn office_with_three_bookings(mended: Int) -> Office {
+  var office = office_with_ann(1)
+  for needer in Person.all[..mended] { _ = office.mend(needer) }
+  _ = office.pass_until("The Bugle is out")
+  _ = office.pass_until("A hush falls")
+  expect office.town.waiting_bookings().size == 3
+  office
+}
+
+test "each of three bookings is kept or broken by itself" {
+  var office = office_with_three_bookings(8)
+  booked = copy office.town.waiting_bookings()
+  complaints = office.town.complaints
+
+  // The last digit is changed for just one of them.
+  Number { first, second, .. } = booked[0].number
+  other = [1, 2, 3].first_where(digit => booked.all(booking => {
+    booking.number != Number { first, second, third: digit }
+  })) else panic("the street is booked up")
+
+  reply = office.type_in("swap {booked[0].number} {first}{second}{other}")
+  expect reply.count("booked call") == 1
+
+  _ = office.pass_until("Midnight. Bookings kept: 2 of 3. Complaints: {complaints + 1}.")
+  expect office.town.exchange.calls.map(call => call.number) == booked.map(it => it.number)
+  _ = office.pass_until("The Bugle is out")
+  paper = office.unwrapped_paper()
+  for at, Booking { caller, friend, number, .. } in booked {
+    expect paper.contains("{caller} to {friend} at {number} was {["broken", "kept", "kept"][at]}.")
+  }
+
+  expect paper.count("SMALL ADS") == 3 and Set.of(office.edition.advertisers).size == 3
 }
 
 test "a finished town has no bookings" {
