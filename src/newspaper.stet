@@ -59,7 +59,7 @@ pub fn first_edition(town: Town) -> Edition {
   print(town, "Welcome edition", "TOWN STILL DIALING WRONG NUMBERS", [story], [:odile])
 }
 
-// No morning edition follows this one, so it has the friendships that are still to be reported.
+// No morning edition follows this one, so it has the news that's still to be reported.
 pub fn Report.to_last_edition(self, town: Town) -> Edition {
   proved require every pair in @friendships { town.friendships.all.has(pair) }
 
@@ -80,8 +80,17 @@ pub fn Report.to_last_edition(self, town: Town) -> Edition {
     articles.push("{headline_of(pair)}. {friendship_story(town, pair)}")
   }
 
-  articles.extend([thanks, notice])
+  if not @outcomes.is_empty() { articles.push(@midnight_story()) }
+  inspection =
+    "THE INSPECTOR CALLS. {board.complaints(town)} The service was {verdict(town.complaints)}."
+  articles.extend([inspection, thanks, notice])
   print(town, "Souvenir edition", "NO SUCH THING AS A WRONG NUMBER", articles, [])
+}
+
+table verdict(complaints: Int) -> Str {
+  0     => "spotless"
+  1..=5 => "satisfactory"
+  else  => "a disgrace"
 }
 
 pub fn Report.to_edition(self, town: Town, night: Int, advertisers: [Person]) -> Edition {

@@ -62,3 +62,7 @@ test "the souvenir thanks the busiest operator first" {
   souvenir = Report().to_last_edition(town_with_three_friendships())
   expect unwrapped(souvenir).contains(": Bob (2), Ann (1).")
 }
+
+expect verdict(0) == "spotless"
+expect verdict(each(1, 5)) == "satisfactory"
+expect verdict(each(6, 100)) == "a disgrace"

@@ -33,13 +33,18 @@ fn Office.collect_papers(edit self, ticks: Int) -> Text {
   papers
 }
 
+// Makes the swaps that send a number to a person.
+fn Office.connect(edit self, number: Number, to: Person) {
+  wiring = copy @town.exchange.wiring
+  line = wiring.route(@town.number_of(to))
+  for swap in wiring.swaps_to_send(number, line) { _ = @send(:swap(swap)) }
+}
+
 // Sends a caller to their helper, and listens until they get through. Returns the papers that come
 // out meanwhile.
 fn Office.mend(edit self, needer: Person) -> Text {
   helper = Person.all.first_where(person => person.offers == needer.needs) else panic("no helper")
-  wiring = copy @town.exchange.wiring
-  line = wiring.route(@town.number_of(helper))
-  for swap in wiring.swaps_to_send(@town.usual_number(needer), line) { _ = @send(:swap(swap)) }
+  @connect(@town.usual_number(needer), helper)
 
   var papers = ""
   for _ in 0..20 {
@@ -482,4 +487,65 @@ test "a finished town has no bookings" {
     expect office.type_in("bookings").starts_with("No booking is waiting.")
     _ = office.pass(100)
   }
+}
+
+// One booking has been broken, and any others kept. It's dawn, and only Wilf still needs help.
+fn office_near_the_end() -> Office {
+  var office = office_in_hush()
+  _ = office.type_in("swap 1 2")
+  for needer in Person.all[..23] {
+    _ = office.pass_until("The Bugle is out")
+    _ = office.mend(needer)
+    office.keep_bookings()
+  }
+
+  _ = office.pass_until("The Bugle is out")
+  expect office.town.complaints == 1 and office.town.waiting_bookings().size == 3
+  office
+}
+
+// Puts right each booked number in turn. That leaves the earlier ones alone, since the wiring at
+// dawn kept them all.
+fn Office.keep_bookings(edit self) {
+  for booking in copy @town.waiting_bookings() { @connect(booking.number, booking.friend) }
+}
+
+test "bookings lapse when the last trouble is mended, and the inspector gives a verdict" {
+  var office = office_near_the_end()
+  _ = office.mend(:wilf)
+  expect office.type_in("bookings") == "No booking is waiting. Complaints: 1.\n"
+  expect not office.pass(300).contains("Midnight")
+  expect office.unwrapped_paper().contains("Complaints: 1. The service was satisfactory.")
+
+  _ = office.type_in("again")
+  expect office.type_in("bookings") == "No booking is waiting. Complaints: 0.\n"
+}
+
+test "a call that mends the last trouble in the hush ends the hush" {
+  var office = office_near_the_end()
+  while office.town.people_yet_to_call() > 1 { _ = office.pass(1) }
+  office.connect(office.town.usual_number(:wilf), :kit)
+  expect office.type_in("listen wilf").starts_with("Wilf the fire chief lifts")
+
+  told = office.pass_until("NO SUCH THING AS A WRONG NUMBER")
+  expect told.contains("A hush falls")
+  expect office.type_in("bookings") == "No booking is waiting. Complaints: 1.\n"
+  expect not office.type_in("listen wilf").contains("keeping the line free")
+  expect not office.pass(300).contains("Midnight")
+}
+
+test "a booked call can mend the last trouble, and the souvenir counts it as broken" {
+  var office = office_near_the_end()
+  while not office.town.waiting_bookings().any(booking => booking.caller == :kit) {
+    _ = office.pass_until("The Bugle is out")
+  }
+
+  _ = office.pass_until("A hush falls")
+  booking = office.town.waiting_bookings().first_where(it => it.caller == :kit) else panic("lost")
+  office.connect(booking.number, :wilf)
+  _ = office.pass_until("NO SUCH THING AS A WRONG NUMBER")
+  souvenir = office.unwrapped_paper()
+  expect souvenir.contains("Kit to Jasper at {booking.number} was broken.")
+  expect souvenir.contains("Complaints: {1 + souvenir.count("was broken")}.")
+  expect not office.pass(300).contains("The Bugle is out")
 }
