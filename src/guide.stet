@@ -30,4 +30,13 @@ pub const help = """
   If someone dials 213, and the person that they need is at 132, fix one digit
   at a time: swap 1 2 (now at 232), swap 23 21 (at 212), swap 212 213.
   Then listen to the caller. A call that has begun keeps the old wiring.
+
+  Each dawn, up to three people who have been helped book a call to their
+  helper, at the number that reaches them then. Once everyone has made their
+  call that night, a hush falls, and nobody begins another until the paper.
+  Midnight comes 20 steps into the hush, and the booked calls are dialed.
+  A booking is kept if its number leads to the friend at that moment, and earns
+  the paper one more small ad. Otherwise it's a complaint. When the last
+  trouble is mended, waiting bookings lapse, and the inspector finds the service
+  spotless (no complaints), satisfactory (1 to 5) or a disgrace (more).
   """

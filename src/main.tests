@@ -339,6 +339,72 @@ test "the paper reports the night's results, and its small ad is a lead" {
   })
 }
 
+// Returns all that the player is sent, up to this news.
+fn wait_for(name: Str, news: Str) -> Text {
+  told = write_bytes_until(name, "", 5m, heard => heard.bytes().contains(news)).bytes().utf8_lossy()
+  expect told.contains(news)
+  told
+}
+
+// Bram and Odile become friends in night 1, and the hush of night 2 falls. Bob's lamps are off.
+fn play_until_hush() {
+  take_turns([("bob", "quiet"), ("ann", "swap 231 232"), ("ann", "listen bram")])
+  for name in ["ann", "bob"] { _ = wait_for(name, "The Bugle is out") }
+  for name in ["ann", "bob"] { _ = wait_for(name, "Midnight is 20 steps away") }
+}
+
+test "a try in the hush foretells a broken booking, and breaks nothing" {
+  with_server(() => {
+    play_until_hush()
+    board = send("ann", "board")
+    expect send("ann", "try 1 2") == """
+      Suppose you cross 1 and 2. That would move 18 numbers.
+        Bram's booked call to Odile at 231 would get Una.
+
+      """
+    expect send("ann", "board") == board
+    expect send("ann", "try 111 333") == send("ann", "swap 111 333")
+
+    midnight = "Midnight. Bookings kept: 1 of 1. Complaints: 0.\n"
+    for name in ["ann", "bob"] { expect wait_for(name, "Midnight") == midnight }
+    _ = wait_for("ann", "The Bugle is out")
+    expect send("ann", "paper").contains("Engineers found 0 swaps")
+  })
+}
+
+test "a booking goes by just the swaps that are announced before midnight" {
+  with_server(() => {
+    play_until_hush()
+    sign_in("cy")
+    _ = receive("ann")
+
+    // Midnight is 30 seconds into the hush. Each swap breaks the booking, or puts it right again.
+    wait(26s)
+    _ = simulate(only: [], () => tasks.map(["bob", "cy"], name => {
+      for _ in 0..15 {
+        _ = send(name, "swap 1 2")
+        wait(300ms)
+      }
+    }))
+
+    (before, rest) = wait_for("ann", "The Bugle is out").cut_text("Midnight. ")
+    after = rest else panic("midnight never came")
+    expect before.contains("crosses") and after.contains("crosses")
+    broken = before.count("crosses") % 2
+    expect after.starts_with("Bookings kept: {1 - broken} of 1. Complaints: {broken}.")
+    expect after.contains(["for a chat with Odile.", "for Odile, but gets Una."][broken])
+  })
+}
+
+test "the help fits a terminal, and explains booked calls" {
+  with_server(() => {
+    sign_in("ann")
+    help = send("ann", "help")
+    expect help.lines().all(row => row.size < 80)
+    expect help.contains(each("try A B", "bookings", "hush", "Midnight", "complaint", "inspector"))
+  })
+}
+
 test "the example in the help works" {
   with_server(() => {
     sign_in("ann")
