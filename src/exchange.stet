@@ -32,7 +32,7 @@ pub spec fn follows(next: Stage, stage: Stage) -> Bool {
 }
 
 // The most steps that a call can still take.
-spec fn steps_left(stage: Stage) -> Int {
+pub spec fn steps_left(stage: Stage) -> Int {
   match stage {
     :lifted => 6
     :in_district(_) => 5
@@ -155,6 +155,10 @@ pub fn Exchange.step(edit self) -> List<Call> {
   // A third digit gets the busy tone exactly when the line was in use, or an older call has just
   // taken it.
   claim every at in 0..result.size { is_busy_if_taken(result, old @calls, at) }
+  claim every at in 0..result.size {
+    if has_clear_way((old @calls)[at], old @calls) { result[at].stage is not :busy(_) }
+  }
+
   claim every line: Line { result.count(call => call.holds(line)) <= 1 }
   claim @calls == result.filter(call => not call.stage.is_last())
   claim @wiring == old @wiring
@@ -172,6 +176,15 @@ pub fn Exchange.step(edit self) -> List<Call> {
   calls = copy @calls
   @calls = calls.filter(call => not call.stage.is_last())
   calls
+}
+
+// None of these calls comes from the line that this one is going to, and no other is going there.
+pub spec fn has_clear_way(call: Call, calls: [Call]) -> Bool {
+  line = call.wiring.route(call.number)
+  every other in calls {
+    other.caller != line
+      and (other.caller == call.caller or other.wiring.route(other.number) != line)
+  }
 }
 
 // `before` and `after` are the calls on either side of one step, and `at` picks one of them.

@@ -49,6 +49,11 @@ pub fn Office.leave(edit self, edit tx: Tx, name: Name) {
 }
 
 pub fn Office.run(edit self, edit tx: Tx, name: Name, command: Command) {
+  // A try changes nothing in the game.
+  claim if command is :try_swap(_) {
+    identical(self, Office { ..old self, operators: @operators })
+  }
+
   reply: Text = match command {
     :listen(subscriber) => @listen(name, subscriber)
     :notes => @notebook.page(@town)
@@ -104,6 +109,10 @@ fn Office.swap(edit self, edit tx: Tx, name: Name, swap: Swap) -> Text {
 
 // Makes the swap in a copy of the town, which is then thrown away.
 fn Office.try_swap(self, name: Name, swap: Swap) -> Text {
+  claim before board.changes(from, to, _, _) {
+    identical(from, @town) and town.is_swapped(from, to, swap)
+  }
+
   var after = @town
   after.swap(swap, name)
   "Suppose you cross {swap}. {board.changes(@town, after, @notebook.open_needs(after), :tried)}"

@@ -103,6 +103,27 @@ pub type Town {
       or @homes.subscriber_on(Wiring.straight().route(jotting.number)) == :person(friend)
   }
 
+  // A booking is for a call to the caller's helper, and nobody is in two.
+  claim every booking in @bookings { @friendships.all.has(bookings.pair_of(booking)) }
+  claim @bookings.size <= 3 and bookings.are_apart(@bookings)
+
+  // Some wiring keeps them all at once.
+  claim any layout: Wiring { keeps_all(layout, @bookings, @homes) }
+
+  // A booked number with no credit is the one that the friend began with.
+  claim every booking in @bookings {
+    booking.crossed_by is not none
+      or @homes.subscriber_on(Wiring.straight().route(booking.number)) == :person(booking.friend)
+  }
+
+  // Every call is over before midnight,
+  claim if @hour is :hush(steps_left) {
+    every call in @exchange.calls { exchange.steps_left(call.stage) < steps_left }
+  }
+
+  // and after it, nothing is in a booked call's way.
+  claim if @hour is :after_midnight { leave_friends_free(@exchange.calls, @bookings, @homes) }
+
   // Nobody moves house, only a swap changes the wiring, and only a tick moves a call on or
   // changes who is friends.
   claim every method { @homes == old @homes }
@@ -110,6 +131,28 @@ pub type Town {
   claim every pub method except [tick] {
     (old @exchange.calls).is_prefix_of(@exchange.calls) and @friendships == old @friendships
   }
+
+  // No command makes or changes a booking, moves the clock or adds a complaint.
+  claim every pub method except [tick] {
+    @bookings == old @bookings and @hour == old @hour and @complaints == old @complaints
+  }
+
+spec fn keeps_all(layout: Wiring, booked: [Booking], homes: Homes) -> Bool {
+  every booking in booked {
+    homes.subscriber_on(layout.route(booking.number)) == :person(booking.friend)
+  }
+}
+
+// No booked friend is making a call, and no two calls are going to the same line.
+spec fn leave_friends_free(calls: [Call], booked: [Booking], homes: Homes) -> Bool {
+  every call in calls {
+    (every booking in booked { homes.subscriber_on(call.caller) != :person(booking.friend) })
+      and every other in calls {
+        other.caller == call.caller
+          or other.wiring.route(other.number) != call.wiring.route(call.number)
+      }
+  }
+}
 
 // The caller is a person with a ticket, and it names an operator if the call can make a friendship.
 spec fn has_ticket(
@@ -127,6 +170,7 @@ spec fn has_ticket(
 // The same seed gives the same town.
 pub fn Town.new(seed: u64) -> Town {
   claim result.friendships.all.is_empty() and result.exchange.calls.is_empty()
+  claim result.waiting_bookings().is_empty() and result.complaints == 0
 
   var rng = random.new(seed)
   homes = Homes.shuffled(edit rng)
@@ -214,6 +258,14 @@ pub fn Town.swap(edit self, swap: Swap, operator: Str) {
   proof wiring.every_number_is_listed()
 }
 
+// `after` differs from `before` as a player sees a swap: in where numbers lead, but not in
+// bookings.
+pub spec fn is_swapped(before: Town, after: Town, swap: Swap) -> Bool {
+  after.waiting_bookings() == before.waiting_bookings() and every number: Number {
+    after.reached_by(number) == before.reached_by(wiring.counterpart(number, swap))
+  }
+}
+
 // In any town, whoever makes them, a swap and its immediate undoing leave every number's
 // destination and credit as they were.
 pub fn undoing_changes_nothing(
@@ -283,6 +335,25 @@ spec fn is_up_to_date(event: Event, calls: [Call], homes: Homes) -> Bool {
   }
 }
 
+// The event shows the booked call being dialed, on its way to this subscriber.
+spec fn dials(event: Event, booking: Booking, answerer: Subscriber) -> Bool {
+  event is :call(scene)
+    and scene.stage is :lifted
+    and scene.caller == booking.caller
+    and scene.number == booking.number
+    and scene.answerer == answerer
+}
+
+spec fn finds_friend_busy(event: Event, booked: [Booking]) -> Bool {
+  event is :call(scene)
+    and scene.stage is :busy(_)
+    and any booking in booked { scene.answerer == :person(booking.friend) }
+}
+
+spec fn Town.count_broken(self) -> Int {
+  @bookings.count(booking => @reached_by(booking.number) != :person(booking.friend))
+}
+
 pub fn Town.tick(edit self) -> List<Event> {
   claim every event in result { is_up_to_date(event, @exchange.calls, @homes) }
   claim every call in old @exchange.calls {
@@ -307,10 +378,52 @@ pub fn Town.tick(edit self) -> List<Event> {
       == (@friendships.all.has(pair) and not (old @friendships.all).has(pair))
   }
 
+  // The hush counts down to midnight, unless the town is finished first.
+  claim if old @hour is :hush(steps_left) and not @is_happy() {
+    if steps_left == 1 {
+      @hour is :after_midnight
+    } else {
+      @hour is :hush(next) and next == steps_left - 1
+    }
+  }
+
+  // At midnight, each booked call is dialed, and goes where its number then leads.
+  claim if old @hour is :hush(1) and not @is_happy() {
+    every booking in old @bookings {
+      any event in result { dials(event, booking, (old self).reached_by(booking.number)) }
+    }
+  }
+
+  // Each that doesn't lead to its friend is one complaint, and nothing else ever is.
+  claim @complaints
+    == if old @hour is :hush(1) and not @is_happy() {
+      (old @complaints).saturating_add((old self).count_broken())
+    } else {
+      old @complaints
+    }
+
+  // No call to a booked friend then gets the busy tone, and the morning waits for them all to end.
+  claim if old @hour is :after_midnight {
+    every event in result { not finds_friend_busy(event, old @bookings) }
+  }
+
+  claim if old @hour is :after_midnight and @hour is not :after_midnight {
+    every call in @exchange.calls { call.stage is :lifted }
+  }
+
+  // Bookings change only at dawn, when their numbers reach the friends, or when they lapse.
+  claim if result.has(:morning(old @night)) {
+    keeps_all(@exchange.wiring, @bookings, @homes)
+  } else {
+    @bookings == old @bookings or (@is_happy() and @bookings.is_empty())
+  }
+
+  claim if @is_happy() { @waiting_bookings().is_empty() and @hour is not :hush(_) }
+
   events = @move_calls()
 
-  // Once the last trouble is mended, the bookings lapse and any hush ends.
-  if @is_happy() {
+  // Once the last trouble is mended, waiting bookings lapse and any hush ends.
+  if @is_happy() and @hour is not :after_midnight {
     @hour = :evening
     @bookings.clear()
   }
@@ -319,6 +432,36 @@ pub fn Town.tick(edit self) -> List<Event> {
 }
 
 fn Town.move_calls(edit self) -> List<Event> {
+  claim every event in result { is_up_to_date(event, @exchange.calls, @homes) }
+  claim every call in old @exchange.calls {
+    any event in result { moves_on(event, call, @homes) }
+  }
+
+  claim every pair in @friendships.all {
+    (old @friendships.all).has(pair)
+      or any call in old @exchange.calls { is_made_by(pair, call, @homes) }
+  }
+
+  claim every call in old @exchange.calls { has_met_needs(call, @homes, @friendships) }
+
+  claim (old @friendships.all).is_prefix_of(@friendships.all)
+
+  claim every pair: Friendship {
+    result.has(:friendship(pair))
+      == (@friendships.all.has(pair) and not (old @friendships.all).has(pair))
+  }
+
+  claim @hour == old @hour and @bookings == old @bookings
+  claim @complaints == old @complaints and @night == old @night
+  claim every event in result { event is not :morning(_) }
+  claim if @hour is :hush(steps_left) {
+    every call in @exchange.calls { exchange.steps_left(call.stage) < steps_left - 1 }
+  }
+
+  claim if @hour is :after_midnight {
+    every event in result { not finds_friend_busy(event, @bookings) }
+  }
+
   var events = List<Event>()
   calls = @exchange.step()
   for at, call in calls {
@@ -345,6 +488,12 @@ fn Town.move_calls(edit self) -> List<Event> {
     }
 
     invariant every each in calls { has_ticket(each, @homes, @tickets, @friendships) }
+    invariant @hour == old @hour and @bookings == old @bookings
+    invariant @complaints == old @complaints and @night == old @night
+    invariant every event in events { event is not :morning(_) }
+    invariant if @hour is :after_midnight {
+      every event in events { not finds_friend_busy(event, @bookings) }
+    }
 
     scene = @scene_of(call)
     events.push(:call(scene))
@@ -359,6 +508,22 @@ fn Town.move_calls(edit self) -> List<Event> {
 
 // Counts down to whatever comes next: an ordinary call, the hush, midnight or the morning.
 fn Town.keep_time(edit self) -> List<Event> {
+  proved require if @hour is :hush(steps_left) {
+    every call in @exchange.calls { exchange.steps_left(call.stage) < steps_left - 1 }
+  }
+
+  claim @friendships == old @friendships and (old @exchange.calls).is_prefix_of(@exchange.calls)
+  claim every event in result { is_up_to_date(event, @exchange.calls, @homes) }
+  claim every event in result {
+    event is not :friendship(_) and (if event is :call(scene) { scene.stage is :lifted })
+  }
+
+  claim if result.has(:morning(old @night)) {
+    keeps_all(@exchange.wiring, @bookings, @homes)
+  } else {
+    @bookings == old @bookings
+  }
+
   var events = List<Event>()
   match @hour {
     :evening => {
@@ -401,10 +566,14 @@ fn Town.dawn(edit self) -> Event {
   @night = @night.saturating_add(1)
   @hour = :evening
   @yet_to_call = everyone_shuffled(edit @rng)
-  if not @is_happy() {
-    @bookings = bookings.draw(@friendships.all, edit @rng).map(pair => @booking_for(pair))
+  pairs: List<Friendship> = if @is_happy() {
+    []
+  } else {
+    bookings.draw(@friendships.all, edit @rng)
   }
 
+  @bookings = pairs.map(pair => @booking_for(pair))
+  prove keeps_all(@exchange.wiring, @bookings, @homes)
   morning
 }
 
@@ -416,12 +585,47 @@ fn Town.booking_for(self, pair: Friendship) -> Booking {
 
 // Judges every booking by the wiring as it stands, and dials them all.
 fn Town.strike_midnight(edit self) -> List<Event> {
+  proved require @exchange.calls.is_empty()
+
+  claim @friendships == old @friendships and @bookings == old @bookings
+  claim @hour is :after_midnight
+  claim @complaints == (old @complaints).saturating_add((old self).count_broken())
+  claim every event in result { is_up_to_date(event, @exchange.calls, @homes) }
+  claim every event in result {
+    event is :midnight(_) or (event is :call(scene) and scene.stage is :lifted)
+  }
+
+  claim every booking in old @bookings {
+    any event in result { dials(event, booking, (old self).reached_by(booking.number)) }
+  }
+
   outcomes = @bookings.map(booking => Outcome { booking, is_kept: @keeps(booking) })
   @complaints = @complaints.saturating_add(outcomes.count(outcome => not outcome.is_kept))
   @hour = :after_midnight
 
   var events: List<Event> = [:midnight(outcomes)]
-  for booking in copy @bookings {
+  for at, booking in copy @bookings {
+    invariant @homes == old @homes and @exchange.wiring == old @exchange.wiring
+    invariant @friendships == old @friendships and @bookings == old @bookings
+    invariant @hour is :after_midnight
+    invariant @complaints == (old @complaints).saturating_add((old self).count_broken())
+    invariant every event in events { is_up_to_date(event, @exchange.calls, @homes) }
+    invariant every event in events {
+      event is :midnight(_) or (event is :call(scene) and scene.stage is :lifted)
+    }
+
+    invariant every done in @bookings[..at] {
+      any event in events { dials(event, done, (old self).reached_by(done.number)) }
+    }
+
+    invariant @exchange.calls.size == at
+    invariant every done in 0..at {
+      @homes.subscriber_on(@exchange.calls[done].caller) == :person(@bookings[done].caller)
+        and @exchange.calls[done].number == @bookings[done].number
+        and @exchange.calls[done].wiring == @exchange.wiring
+        and @exchange.calls[done].stage is :lifted
+    }
+
     jotting = Jotting { number: booking.number, crossed_by: booking.crossed_by }
     events.push(:call(@dial(booking.caller, :chat(booking.friend), jotting)))
   }
@@ -456,6 +660,9 @@ pub fn Town.plug_in(edit self, subscriber: Subscriber) -> Scene? {
   claim if subscriber is :person(_) and old @hour is :evening { result is not none }
   claim if result is some(scene) { exchange.is_on_the_way(scene.stage, scene.line) }
 
+  // From the hush until the morning, it starts no call.
+  claim if old @hour is not :evening { @exchange.calls == old @exchange.calls }
+
   // The call is really in the exchange, and isn't over.
   claim if result is some(scene) {
     not scene.stage.is_last() and is_up_to_date(:call(scene), @exchange.calls, @homes)
@@ -468,6 +675,7 @@ pub fn Town.plug_in(edit self, subscriber: Subscriber) -> Scene? {
 
 fn Town.start_call(edit self, caller: Person) -> Scene {
   proved require not @exchange.calls.any(call => call.holds(@homes.line_of(:person(caller))))
+  proved require @hour is :evening
 
   // The call is for whoever the number reaches now.
   claim result.caller == caller and result.answerer == (old self).reached_by(result.number)
@@ -482,6 +690,25 @@ fn Town.start_call(edit self, caller: Person) -> Scene {
 }
 
 fn Town.dial(edit self, caller: Person, errand: Errand, jotting: Jotting) -> Scene {
+  proved require not @exchange.calls.any(call => call.holds(@homes.line_of(:person(caller))))
+  proved require @hour is not :hush(_)
+  proved require if @hour is :after_midnight {
+    (every booking in @bookings { booking.friend != caller }) and every call in @exchange.calls {
+      call.wiring == @exchange.wiring and call.number != jotting.number
+    }
+  }
+
+  proved require if errand is :chat(friend) { @friendships.are_friends(caller, friend) }
+  proved require if jotting.crossed_by is none {
+    @homes.subscriber_on(Wiring.straight().route(jotting.number)) == match errand {
+      :trouble => cast.usually_rings(caller)
+      :chat(friend) => :person(friend)
+    }
+  }
+
+  claim result.caller == caller and result.number == jotting.number and result.stage is :lifted
+  claim result.answerer == (old self).reached_by(jotting.number)
+
   // A number that was taken down before its swap was undone goes astray, though it may now have no
   // credit of its own.
   number = jotting.number
