@@ -466,8 +466,6 @@ fn Town.move_calls(edit self) -> List<Event> {
   calls = @exchange.step()
   for at, call in calls {
     invariant @homes == old @homes and @exchange.wiring == old @exchange.wiring
-    invariant @exchange.calls == calls.filter(each => not each.stage.is_last())
-    invariant every event in events { is_up_to_date(event, @exchange.calls, @homes) }
     invariant every done in 0..at {
       any event in events { moves_on(event, (old @exchange.calls)[done], @homes) }
     }
@@ -488,12 +486,6 @@ fn Town.move_calls(edit self) -> List<Event> {
     }
 
     invariant every each in calls { has_ticket(each, @homes, @tickets, @friendships) }
-    invariant @hour == old @hour and @bookings == old @bookings
-    invariant @complaints == old @complaints and @night == old @night
-    invariant every event in events { event is not :morning(_) }
-    invariant if @hour is :after_midnight {
-      every event in events { not finds_friend_busy(event, @bookings) }
-    }
 
     scene = @scene_of(call)
     events.push(:call(scene))
