@@ -258,8 +258,7 @@ pub fn Town.swap(edit self, swap: Swap, operator: Str) {
   proof wiring.every_number_is_listed()
 }
 
-// `after` differs from `before` as a player sees a swap: in where numbers lead, but not in
-// bookings.
+// In `after`, numbers lead where this swap would send them, and the same bookings are waiting.
 pub spec fn is_swapped(before: Town, after: Town, swap: Swap) -> Bool {
   after.waiting_bookings() == before.waiting_bookings() and every number: Number {
     after.reached_by(number) == before.reached_by(wiring.counterpart(number, swap))
@@ -431,6 +430,7 @@ pub fn Town.tick(edit self) -> List<Event> {
   events + @keep_time()
 }
 
+// Moves every call on by a step, and makes the friendships that come of those that end.
 fn Town.move_calls(edit self) -> List<Event> {
   claim every event in result { is_up_to_date(event, @exchange.calls, @homes) }
   claim every call in old @exchange.calls {
@@ -565,6 +565,8 @@ fn Town.dawn(edit self) -> Event {
   }
 
   @bookings = pairs.map(pair => @booking_for(pair))
+
+  // The wiring as it stands is the one that keeps them all.
   prove keeps_all(@exchange.wiring, @bookings, @homes)
   morning
 }
@@ -681,6 +683,7 @@ fn Town.start_call(edit self, caller: Person) -> Scene {
   @dial(caller, errand, jotting)
 }
 
+// Dials a number that the caller has down, for an ordinary call or a booked one.
 fn Town.dial(edit self, caller: Person, errand: Errand, jotting: Jotting) -> Scene {
   proved require not @exchange.calls.any(call => call.holds(@homes.line_of(:person(caller))))
   proved require @hour is not :hush(_)
