@@ -1,7 +1,7 @@
 # Notes
 
 ## Open questions about the spec
-- **Does a booked number replace the one that the caller has for ordinary calls?** It's "taken down at dawn", which is read here as being about its credit. So it's for the booked call alone, and a caller whose old number has gone stale still dials that one earlier in the night. The alternative would spare them that wrong number.
+- **What should `ready` do while an ordinary call is in a booked call's way?** A call that a listener prompted just before the hush can run six steps into it. If it has a booked caller's or friend's line, midnight at the next step would break rule 4 or 11. So there `ready` brings midnight only as near as that call allows, and gives the true count, as in "You're ready. Midnight is 4 steps away." The alternative is to cut the call off, which could cost a friendship.
 
 ## Rules that must always hold
 1. A call goes where the wiring led when it was dialed, whatever is swapped afterward.
@@ -16,6 +16,8 @@
 10. Some wiring always keeps all of a night's bookings at once.
 11. A booked call gets through to its friend exactly when its number led there at midnight, and each one that doesn't is exactly one complaint.
 12. `try` changes nothing, and truly foretells the swap.
+13. `ready` never puts midnight off, and no night has two midnights.
+14. Outside the hush, `ready` changes nothing.
 
 ## Other rules that a player would notice
 - A line is the line to one telephone. The trunks between switches have room for any number of calls.
@@ -36,12 +38,15 @@
 - Time, calls, other commands and refused swaps don't come between a swap and its undoing. An undoing is announced and counted like any swap. A new town has no previous swap.
 - If a friend dials a number that nobody has the credit for, the call is credited to whoever had it when they took the number down. A booked number is taken down at dawn.
 - At each dawn of an unfinished town, up to three people who have been helped book a call to their helper, at the number that reaches them then. They're drawn at random, nobody is in two bookings, and there are fewer than three only when no other pair could be added.
-- A booked number never changes, even if its caller learns a newer one. A booked call is made as well as the caller's ordinary one.
-- Midnight is 20 steps after the hush begins, and everyone is told of both, even with lamps off. Nobody begins an ordinary call from the hush until the paper, which comes out in the step that the last booked call ends.
+- A booked number never changes, even if its caller learns a newer one. It's for the booked call alone, which is made as well as the caller's ordinary one.
+- Midnight is 20 steps after the hush begins, unless someone is ready sooner, and everyone is told of both, even with lamps off. Nobody begins an ordinary call from the hush until the paper, which comes out after midnight, in the step that the last call ends.
+- In the hush, one operator's `ready` brings midnight to the next step, however the bookings are wired. It can't be taken back, and is for that hush alone. The others are told, even with lamps off, but only if midnight came nearer.
+- `ready` picks a later step only if a call under way could be on a booked caller's line at midnight, or on a booked friend's when the booked call rings, three steps after. It then picks the first step that's clear, which is at most six away. A call that's still being dialed is allowed its full length, so if it gets the busy tone, another `ready` may bring midnight nearer.
+- Any other call carries on through an early midnight. If it's still being dialed then, and is for a booked caller, it gets the busy tone.
 - A booking waits until midnight, when all are dialed and judged together. After that, neither `bookings` nor a swap's reply shows it. With none waiting, `bookings` gives no time for midnight.
 - Only a broken booking is a complaint, and it's one even if the call makes a friendship. In all else, a booked call is like any call to a friend, so a caller who goes astray takes down the right number.
 - The paper after a midnight names each booking as kept or broken, gives the total of complaints, and has one more small ad for each that was kept, while there are talents left to tell.
-- When the last trouble is mended, waiting bookings lapse without complaint, and any hush ends. If a booked call mends it, the souvenir edition names that midnight's bookings.
+- When the last trouble is mended, waiting bookings lapse without complaint, and any hush ends. If it's mended between midnight and the paper, the souvenir edition names that midnight's bookings.
 - The inspector's verdict is "spotless" for no complaints, "satisfactory" for 1 to 5, and "a disgrace" for more. A new town has no bookings or complaints.
 - `try` refuses what `swap` refuses. Nobody else is told of it, and it isn't counted as a swap.
 - All players share one notebook. It has only what someone has overheard or read in a small ad, and leaves out what's settled.
