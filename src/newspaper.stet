@@ -63,7 +63,7 @@ pub fn first_edition(town: Town) -> Edition {
 pub fn Report.to_last_edition(self, town: Town) -> Edition {
   proved require every pair in @friendships { town.friendships.all.has(pair) }
 
-  story = "For the first time on record, nobody in Muddlecombe has anything to complain about. "
+  story = "For the first time on record, every trouble in Muddlecombe is mended. "
     + "Each of us has been helped by one neighbor and has helped another, and the Bugle's "
     + "inquiries show that this joins the whole town in a single ring. It took "
     + "{town.swaps_made.with_noun("swap", "swaps")}. The Exchange apologizes for any convenience."

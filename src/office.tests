@@ -253,6 +253,13 @@ test "the souvenir tells the story of the last friendship" {
   expect office.send(:paper).words().list().join(" ").contains("Wilf the fire chief, who wanted")
 }
 
+test "the souvenir begins by saying that every trouble is mended" {
+  var office = office_with_ann(1)
+  office.mend_every_trouble()
+  opening = "For the first time on record, every trouble in Muddlecombe is mended."
+  expect office.unwrapped_paper().contains("NO SUCH THING AS A WRONG NUMBER {opening} Each of us")
+}
+
 // Bram and Odile are friends, two needs have been overheard, and the second night has begun.
 fn office_with_leads() -> Office {
   var office = office_with_ann(1)
