@@ -3,6 +3,8 @@ must not panic
 
 import ./wiring { Branch, Line, Number, Swap, Wiring }
 
+pub const steps_to_dial = 3
+
 // A conversation is four remarks long, with one at each step.
 pub const last_remark = 3
 pub type Remark = Int where 0 <= it <= last_remark
@@ -18,6 +20,19 @@ pub fn Stage.is_last(self) -> Bool {
   claim result == (steps_left(self) == 0)
 
   self is :busy(_) or (self is :talking(_, remark) and remark == last_remark)
+}
+
+// A call that's still being dialed will end sooner if it gets the busy tone.
+pub fn Stage.steps_to_go(self) -> Int {
+  claim result == steps_left(self)
+
+  match self {
+    :lifted => steps_to_dial + last_remark
+    :in_district(_) => 2 + last_remark
+    :in_street(_, _) => 1 + last_remark
+    :talking(_, remark) => last_remark - remark
+    :busy(_) => 0
+  }
 }
 
 // `next` is one digit or one remark after `stage`.

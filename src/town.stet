@@ -552,6 +552,30 @@ fn Town.keep_time(edit self) -> List<Event> {
   events
 }
 
+// Brings midnight to the first step at which no ordinary call can be in a booked call's way.
+pub fn Town.cut_hush_short(edit self) {
+  :hush(steps_left) = @hour else return
+  for steps in 1..steps_left {
+    if not @exchange.calls.any(call => @is_in_the_way(call, steps)) {
+      @hour = :hush(steps)
+      return
+    }
+  }
+}
+
+// The call could be on a booked caller's line at midnight, or on a booked friend's when it's rung.
+fn Town.is_in_the_way(self, call: Call, steps_to_midnight: Countdown) -> Bool {
+  overrun = call.stage.steps_to_go() - steps_to_midnight
+  from = @homes.subscriber_on(call.caller)
+  to = @homes.subscriber_on(call.wiring.route(call.number))
+  @bookings.any(booking => {
+    (caller, friend) = (Subscriber.person(booking.caller), Subscriber.person(booking.friend))
+    (from == caller and overrun > 0)
+      or (to == caller and 0 < overrun <= exchange.last_remark)
+      or ((from == friend or to == friend) and overrun >= exchange.steps_to_dial)
+  })
+}
+
 // Begins the next night, and returns the news that this one is over.
 fn Town.dawn(edit self) -> Event {
   morning = Event.morning(@night)

@@ -282,15 +282,19 @@ test "a booked number stays as it was when its caller learns a newer one" {
   expect town.exchange.calls.map(call => "{call.number}") == ["231"]
 }
 
-test "calls that are under way at the hush finish before midnight" {
+// Bram has booked a call to Odile. The next step ends `last`'s call, and brings the hush.
+fn town_before_hush(last: Person) -> Town {
   var town = Town(1)
   town.introduce(:bram, :odile)
   town.tick_until(event => event is :morning(_))
-
-  // Everyone else lifts the receiver just before the night's last remark.
-  last = town.yet_to_call.last() else panic("the night has only begun")
+  town.yet_to_call.sort_by(person => person == last)
   town.tick_until(event => event is :call(scene) and scene.caller == last)
   for _ in 0..5 { _ = town.tick() }
+  town
+}
+
+test "calls that are under way at a full hush finish before midnight" {
+  var town = town_before_hush(last: :nell)
   for person in Person.all { _ = town.plug_in(:person(person)) }
   expect town.tick().has(:hush) and town.exchange.calls.size == 22
 
@@ -299,9 +303,68 @@ test "calls that are under way at the hush finish before midnight" {
   expect town.call_with(:person(:odile))?.caller == :bram and town.complaints == 0
 }
 
+// ## Cutting the hush short
+
+// The hush has just fallen, with the first digit of this call dialed, and the booking well wired.
+fn town_hushed_during_call(caller: Person, answerer: Person) -> Town {
+  var town = town_before_hush(last: :jasper)
+  town.send(town.usual_number(caller), answerer)
+  expect town.plug_in(:person(caller))?.answerer == :person(answerer)
+  town.send(town.bookings[0].number, :odile)
+  expect town.tick().has(:hush)
+  town
+}
+
+test "an early midnight waits just as long as a call is in the booked call's way" {
+  (caller, answerer, steps) = each(
+    (Person.ida, Person.ned, 1),
+    (Person.bram, Person.ned, 5),
+    (Person.bram, Person.odile, 5),
+    (Person.odile, Person.ned, 3),
+    (Person.ida, Person.odile, 3),
+    (Person.ida, Person.bram, 1),
+  )
+  var town = town_hushed_during_call(caller, answerer)
+  town.cut_hush_short()
+  expect town.hour == :hush(steps)
+
+  for _ in 0..steps + 3 { _ = town.tick() }
+  expect town.call_with(:person(:odile))?.caller == :bram and town.complaints == 0
+}
+
+test "a booked caller who has answered a call finishes it before an early midnight" {
+  var town = town_hushed_during_call(:ida, :bram)
+  for _ in 0..2 { _ = town.tick() }
+  town.cut_hush_short()
+  expect town.hour == :hush(3)
+  town.tick_until(event => event is :midnight(_))
+  expect town.friendships.helper_of(:ida) == :bram
+}
+
+test "a call carries on through an early midnight, and the morning waits for it" {
+  var town = town_hushed_during_call(:nell, :rosa)
+  town.send(town.bookings[0].number, :rosa)
+  town.cut_hush_short()
+  town.tick_until(event => event is :call(scene) and scene.stage is :busy(_))
+  expect town.hour is :after_midnight and town.complaints == 1
+
+  events = town.tick()
+  expect events.has(:friendship(Friendship { needer: :nell, helper: :rosa }))
+  expect events.has(:morning(2))
+}
+
+test "once a call in the way has got the busy tone, the hush can be cut shorter still" {
+  var town = town_hushed_during_call(:bram, :bram)
+  town.cut_hush_short()
+  for _ in 0..2 { _ = town.tick() }
+  expect town.hour == :hush(3)
+  town.cut_hush_short()
+  expect town.hour == :hush(1)
+}
+
 // ## The town against a plain model of NOTES.md
 
-data Dialed { answerer: Subscriber, friend: Person?, crossed_by: Text? }
+data Dialed { answerer: Subscriber, friend: Person?, crossed_by: Text?, age: Int = 0 }
 data Booked { friend: Person, number: Text, crossed_by: Text? }
 
 // Numbers are text here, and there are no lines or switches.
@@ -315,7 +378,13 @@ type Model {
   credits: Map<Friendship, Text> = Map(),  // oldest first
   booked: Map<Person, Booked> = Map(),     // by caller
   steps_since_hush: Int? = none,
+  hush_length: Int = 20,
   complaints: Int = 0,
+}
+
+fn Model.new(town: Town) -> Model {
+  printed = Map.of(wiring.all_numbers, number => ("{number}", town.reached_by(number)))
+  Model { printed, directory: printed }
 }
 
 fn Model.swap(edit self, swap: Swap, operator: Str) {
@@ -379,7 +448,7 @@ fn Model.hear(edit self, scene: Scene) {
   expect scene.answerer == call.answerer
   expect scene.crossed_by == call.crossed_by
   if @is_after_midnight() and scene.stage is :busy(_) {
-    expect call.answerer != :person(@booked[scene.caller].friend)
+    expect @booked.all((_, booking) => call.answerer != :person(booking.friend))
   }
 
   if scene.stage is not :busy(_) | :talking(_, 3) { return }
@@ -400,11 +469,35 @@ fn Model.hear(edit self, scene: Scene) {
   }
 }
 
-fn Model.is_after_midnight(self) -> Bool { @steps_since_hush is some(steps) and steps >= 20 }
+fn Model.is_after_midnight(self) -> Bool {
+  @steps_since_hush is some(steps) and steps >= @hush_length
+}
+
+// Supposing that each call is answered at its third step, and ends at its sixth.
+fn Model.will_be_free(self, person: Person, after_steps: Int) -> Bool {
+  @calls.all((caller, call) => match call.age + after_steps {
+    0..=2 => caller != person
+    3..=5 => caller != person and call.answerer != :person(person)
+    else => true
+  })
+}
+
+fn Model.ready(edit self) {
+  steps = @steps_since_hush else return
+  var wait = 1
+  while not @booked.all((caller, booking) => {
+    @will_be_free(caller, wait) and @will_be_free(booking.friend, wait + 2)
+  }) {
+    wait += 1
+  }
+
+  @hush_length = min(@hush_length, steps + wait)
+}
 
 // The draw is random, so the model takes the town's pairs, and checks that the rules allow them.
 fn Model.book(edit self, drawn: [Booking]) {
   @steps_since_hush = none
+  @hush_length = 20
   @booked = Map()
   var people = Set<Person>()
   for Booking { caller, friend, number, .. } in drawn {
@@ -419,9 +512,10 @@ fn Model.book(edit self, drawn: [Booking]) {
 
 // Dials the booked calls, and returns whether each caller's booking is kept.
 fn Model.strike_midnight(edit self) -> Map<Person, Bool> {
-  expect @calls.is_empty()
+  expect @calls.is_empty() or @hush_length < 6
   var kept = Map<Person, Bool>()
   for caller, Booked { friend, number, crossed_by: credit_at_dawn } in @booked {
+    expect @will_be_free(caller, 0)
     crossed_by: Text? = @moved_by.get(number) else credit_at_dawn
     @calls[caller] = Dialed { answerer: @directory[number], friend, crossed_by }
     kept[caller] = @directory[number] == :person(friend)
@@ -433,8 +527,8 @@ fn Model.strike_midnight(edit self) -> Map<Person, Bool> {
 
 fn Model.tick(edit self, edit town: Town) {
   if edit @steps_since_hush is some(steps) { steps += 1 }
-  due = if @steps_since_hush == 20 { @strike_midnight() } else { Map<Person, Bool>() }
-  var reported = Map<Person, Bool>()
+  for _, edit call in @calls { call.age += 1 }
+  var midnights_due = if @steps_since_hush == @hush_length { 1 } else { 0 }
   for event in town.tick() {
     match event {
       :call(scene) => @hear(scene)
@@ -442,7 +536,11 @@ fn Model.tick(edit self, edit town: Town) {
         expect @steps_since_hush is none and not @booked.is_empty()
         @steps_since_hush = 0
       }
-      :midnight(outcomes) => reported = Map.of(outcomes, it => (it.booking.caller, it.is_kept))
+      :midnight(outcomes) => {
+        kept = @strike_midnight()
+        expect Map.of(outcomes, it => (it.booking.caller, it.is_kept)) == kept
+        midnights_due -= 1
+      }
       :morning(_) => {
         expect @booked.is_empty() or (@is_after_midnight() and @calls.is_empty())
         @book(town.waiting_bookings())
@@ -451,7 +549,7 @@ fn Model.tick(edit self, edit town: Town) {
     }
   }
 
-  expect reported == due and town.complaints == @complaints
+  expect midnights_due == 0 and town.complaints == @complaints
   expect town.exchange.calls.size == @calls.size
   expect not (@is_after_midnight() and @calls.is_empty())
 }
@@ -469,6 +567,7 @@ type Move =
   | listen(Regular)
   | wait(Ticks)
   | wait_for_hush
+  | ready
 
 // Makes a move in both, and compares them.
 fn Model.play(edit self, edit town: Town, move: Move, operator: Str) {
@@ -498,6 +597,10 @@ fn Model.play(edit self, edit town: Town, move: Move, operator: Str) {
     :wait_for_hush => while not @credits.is_empty() and @steps_since_hush is none {
       @tick(edit town)
     }
+    :ready => {
+      town.cut_hush_short()
+      @ready()
+    }
   }
 
   expect town.friendships.all == @credits.keys()
@@ -509,10 +612,37 @@ test "calls, bookings, friendships and credit agree with a plain model" (
   moves: List<Move>,
 ) {
   var town = Town(seed)
-  printed = Map.of(wiring.all_numbers, number => ("{number}", town.reached_by(number)))
-  var model = Model { printed, directory: printed }
+  var model = Model(town)
   for at, move in moves { model.play(edit town, move, "Operator{at}") }
 
   // A night lets everyone act on what the moves have left them.
   for _ in 0..20 { model.play(edit town, :wait(8), "") }
+}
+
+// `prompts` says who is listened to before each step, and repeats, so calls run on into the hush.
+test "a hush that's cut short among calls agrees with the plain model" (
+  seed: u64,
+  prompts: List<Regular>,
+  pause: Ticks,
+  swaps: List<Swap>,
+) {
+  var town = Town(seed), model = Model(town)
+  for at in 0..4 {
+    for move in [Move.send_to_helper(at), Move.listen(at), Move.wait(6)] {
+      model.play(edit town, move, "Ann")
+    }
+  }
+
+  for step in 0..300 {
+    if not prompts.is_empty() {
+      model.play(edit town, :listen(prompts[step % prompts.size]), "")
+    }
+
+    if model.steps_since_hush == pause - 1 {
+      model.play(edit town, :ready, "")
+      for swap in swaps { model.play(edit town, :swap(swap), "Bob") }
+    }
+
+    model.play(edit town, :wait(1), "")
+  }
 }
