@@ -78,12 +78,12 @@ fn booking_row(town: Town, booking: Booking) -> List<Text> {
   ["{caller}", "{friend}", "{number}", "{town.reached_by(number)}", "{town.number_of(friend)}"]
 }
 
-fn countdown(steps: Int) -> Text { "Midnight is {steps.with_noun("step", "steps")} away." }
+pub fn countdown(steps: Int) -> Text { "Midnight is {steps.with_noun("step", "steps")} away." }
 
 pub fn complaints(town: Town) -> Text { "Complaints: {town.complaints}." }
 
 pub fn hush_news() -> Text {
-  "A hush falls on the town. {countdown(town.hush_steps)} (Type: bookings)"
+  "A hush falls on the town. {countdown(town.hush_steps)} (Type: bookings, or ready)"
 }
 
 pub fn midnight_news(town: Town, outcomes: [Outcome]) -> Text {

@@ -14,6 +14,7 @@ pub type Command =
   | trace(Number)
   | swap(Swap)
   | try_swap(Swap)
+  | ready
   | again
   | quiet
   | who
@@ -43,6 +44,7 @@ pub fn parse(line: Str) -> Command fails Mistake {
     ["swap", one, other] => :swap(parse_swap(one, other))
     ["try", one, other] => :try_swap(parse_swap(one, other))
     ["swap" | "try", ..] => fail Mistake.contacts
+    ["ready"] => :ready
     ["again"] => :again
     ["quiet"] => :quiet
     ["who"] => :who

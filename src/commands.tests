@@ -3,6 +3,8 @@ expect parse("listen Bram") == :listen(:person(:bram))
 expect parse("listen weather") == :listen(:recording(:weather))
 expect parse(each("listen", "listen zed", "listen bram odile")) fails :name
 expect parse("juggle") fails :unknown
+expect parse(each("ready", "READY")) == :ready
+expect parse("ready now") fails :unknown
 
 test "a number has three digits from 1 to 3" {
   word = each("", "21", "2131", "214", "013", "+21", "21x", "213 213")

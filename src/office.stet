@@ -64,6 +64,7 @@ pub fn Office.run(edit self, edit tx: Tx, name: Name, command: Command) {
     :trace(number) => board.trace(@town, number)
     :swap(swap) => @swap(edit tx, name, swap)
     :try_swap(swap) => @try_swap(name, swap)
+    :ready => @ready(edit tx, name)
     :again => @start_over(edit tx, name)
     :quiet => if @operators.toggle_quiet(name) {
       "Your lamps are off."
@@ -116,6 +117,18 @@ fn Office.try_swap(self, name: Name, swap: Swap) -> Text {
   var after = @town
   after.swap(swap, name)
   "Suppose you cross {swap}. {board.changes(@town, after, @notebook.open_needs(after), :tried)}"
+}
+
+fn Office.ready(edit self, edit tx: Tx, name: Name) -> Text {
+  before = @town.hour
+  @town.cut_hush_short()
+  :hush(steps_left) = @town.hour else return "There's no hush to cut short."
+  countdown = board.countdown(steps_left)
+  if @town.hour != before {
+    @operators.tell_others(edit tx, name, "Operator {name} is ready. {countdown}")
+  }
+
+  "You're ready. {countdown}"
 }
 
 fn Office.start_over(edit self, edit tx: Tx, name: Name) -> Text {

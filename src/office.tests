@@ -556,3 +556,122 @@ test "a booked call can mend the last trouble, and the souvenir counts it as bro
   expect souvenir.contains("Complaints: {1 + souvenir.count("was broken")}.")
   expect not office.pass(300).contains("The Bugle is out")
 }
+
+// ## Ready for midnight
+
+const one_step_away = "You're ready. Midnight is 1 step away.\n"
+const kept_news = "Midnight. Bookings kept: 1 of 1. Complaints: 0.\n"
+
+// Runs a command for Bob, and returns all that he has been sent.
+fn Office.bob_types(edit self, line: Str) -> Text {
+  var tx = Tx.for_test()
+  @run(edit tx, "Bob", commands.parse(line))
+  @operators.take_output("Bob")
+}
+
+fn Office.seat_quiet_bob(edit self) {
+  var tx = Tx.for_test()
+  expect @join(edit tx, "Bob")
+  _ = @bob_types("quiet")
+  _ = @operators.take_output("Ann")
+}
+
+fn Office.expect_full_hush(edit self) {
+  news = "A hush falls on the town. Midnight is 20 steps away. (Type: bookings, or ready)\n"
+  expect not @pass_until(news).contains("Midnight.")
+  expect not @pass(19).contains("Midnight.")
+  expect @pass(1) == kept_news
+}
+
+test "ready brings midnight to the next step, for that night alone" {
+  var office = office_in_hush()
+  office.seat_quiet_bob()
+  expect office.type_in("ready") == one_step_away
+  expect office.operators.take_output("Bob") == "Operator Ann is ready. Midnight is 1 step away.\n"
+  expect office.type_in("bookings").ends_with("Midnight is 1 step away. Complaints: 0.\n")
+  expect office.pass(1) == kept_news
+  expect office.pass_until("The Bugle is out").contains("dials 231 for a chat with Odile.")
+  expect office.unwrapped_paper().count("SMALL ADS") == 2
+  office.expect_full_hush()
+}
+
+test "ready is accepted when a booking is wrongly wired" {
+  var office = office_in_hush()
+  _ = office.pass(5)
+  _ = office.type_in("swap 1 2")
+  expect office.type_in("ready") == one_step_away
+  expect office.pass(1) == "Midnight. Bookings kept: 0 of 1. Complaints: 1.\n"
+  expect office.pass(3) == "* Bram the baker dials 231 for Odile, but gets Una.\n"
+}
+
+test "a swap still counts after ready, and can undo the one before it" {
+  var office = office_in_hush()
+  office.seat_quiet_bob()
+  for line in ["swap 1 2", "ready"] { _ = office.type_in(line) }
+  _ = office.bob_types("swap 2 1")
+  expect office.pass(1) == "Operator Bob crosses 2 and 1.\n{kept_news}"
+  expect office.town.plug_in(:person(:bram))?.crossed_by == "Ann"
+}
+
+test "a second ready isn't announced, and there's one midnight, one booked call and one paper" {
+  var office = office_in_hush()
+  office.seat_quiet_bob()
+  _ = office.type_in("ready")
+  _ = office.operators.take_output("Bob")
+  expect office.bob_types("ready") == one_step_away
+  expect office.pass(6) == "{kept_news}* Bram the baker dials 231 for a chat with Odile.\n"
+
+  later = office.pass(30)
+  expect later.count("The Bugle is out") == 1 and not later.contains("Midnight")
+  expect office.unwrapped_paper().contains("Of 25 calls")
+}
+
+test "a ready in the last step of a full hush isn't announced" {
+  var office = office_in_hush()
+  _ = office.pass(19)
+  office.seat_quiet_bob()
+  expect office.bob_types("ready") == one_step_away
+  expect office.pass(1) == kept_news
+}
+
+fn Office.expect_ready_refused(edit self) {
+  for name in @operators.names() { _ = @operators.take_output(name) }
+  expect @type_in("ready") == "There's no hush to cut short.\n"
+  expect not @operators.has_output("Bob")
+}
+
+test "outside the hush, ready is refused, and isn't announced or remembered" {
+  var office = office_with_ann(1)
+  office.seat_quiet_bob()
+  for line in ["swap 231 232", "listen bram"] { _ = office.type_in(line) }
+  office.expect_ready_refused()
+  _ = office.pass_until("The Bugle is out")
+  office.expect_ready_refused()
+  office.expect_full_hush()
+  office.expect_ready_refused()
+  office.expect_full_hush()
+}
+
+test "a finished town has no hush to cut short" {
+  var office = office_with_ann(1)
+  office.mend_every_trouble()
+  office.seat_quiet_bob()
+  office.expect_ready_refused()
+}
+
+test "ready gives the true count when midnight has to wait for the friend's own call" {
+  var office = office_with_booking()
+  _ = office.pass_until("* Nell")  // Hers is the night's last call.
+  _ = office.pass(2)
+  _ = office.type_in("listen odile")
+  expect office.pass(1).contains("A hush falls")
+
+  office.seat_quiet_bob()
+  expect office.bob_types("ready") == "You're ready. Midnight is 3 steps away.\n"
+  expect office.pass(1).starts_with("Operator Bob is ready. Midnight is 3 steps away.\n")
+  expect office.type_in("ready") == "You're ready. Midnight is 2 steps away.\n"
+  expect not office.operators.has_output("Bob")
+  expect office.type_in("bookings").contains("Midnight is 2 steps away.")
+  expect office.pass(2).ends_with(kept_news)
+  expect office.pass(3).ends_with("(click)\n* Bram the baker dials 231 for a chat with Odile.\n")
+}
