@@ -16,6 +16,7 @@ pub const help = """
   swap A B      cross two contacts of one switch
   try A B       see what that swap would do, without making it
   bookings      the calls that are booked for midnight, and where they'd go now
+  ready         cut the hush short, and bring midnight to the next step
   paper         read the latest Muddlecombe Bugle
   friends       the friendships so far
   quiet         turn off the lamps (*) that announce calls, or back on
@@ -39,4 +40,8 @@ pub const help = """
   the paper one more small ad. Otherwise it's a complaint. When the last
   trouble is mended, waiting bookings lapse, and the inspector finds the service
   spotless (no complaints), satisfactory (1 to 5) or a disgrace (more).
+
+  One operator's ready is enough, even if a booking is wrongly wired, and it
+  can't be taken back. Swaps still count until midnight. It may be a few steps
+  off, if someone in a booking has to finish an ordinary call first.
   """

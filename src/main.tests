@@ -396,12 +396,43 @@ test "a booking goes by just the swaps that are announced before midnight" {
   })
 }
 
+test "ready takes no other words, and can be typed in capitals" {
+  with_server(() => {
+    play_until_hush()
+    expect send("ann", "ready now") == "That isn't a command. Type: help\n"
+    expect send("ann", "bookings").contains("Midnight is 20 steps away.")
+    expect send("ann", "READY") == "You're ready. Midnight is 1 step away.\n"
+    wait(1.5s)
+    expect receive("bob") == """
+      Operator Ann is ready. Midnight is 1 step away.
+      Midnight. Bookings kept: 1 of 1. Complaints: 0.
+
+      """
+  })
+}
+
+test "of the players who are ready at once, one is announced, and there's one midnight" {
+  with_server(() => {
+    play_until_hush()
+    sign_in("cy")
+    for name in ["ann", "bob"] { _ = receive(name) }
+    replies = simulate(only: [], () => tasks.map(["ann", "cy"], name => {
+      send(name, "ready") + receive(name)
+    }))
+
+    expect replies.all(reply => reply.contains("You're ready. Midnight is 1 step away.\n"))
+    told = wait_for("bob", "The Bugle is out")
+    expect told.count("is ready.") == 1 and told.count("Midnight. Bookings kept: 1 of 1.") == 1
+  })
+}
+
 test "the help fits a terminal, and explains booked calls" {
   with_server(() => {
     sign_in("ann")
     help = send("ann", "help")
     expect help.lines().all(row => row.size < 80)
     expect help.contains(each("try A B", "bookings", "hush", "Midnight", "complaint", "inspector"))
+    expect help.contains("ready         cut the hush short")
   })
 }
 
