@@ -167,6 +167,13 @@ pub fn Exchange.step(edit self) -> List<Call> {
     steps_left(result[at].stage) < steps_left((old @calls)[at].stage)
   }
 
+  // One that isn't over is just one step nearer.
+  claim every call in @calls {
+    any earlier in old @calls {
+      is_same_call(call, earlier) and steps_left(call.stage) == steps_left(earlier.stage) - 1
+    }
+  }
+
   // A third digit gets the busy tone exactly when the line was in use, or an older call has just
   // taken it.
   claim every at in 0..result.size { is_busy_if_taken(result, old @calls, at) }
@@ -193,12 +200,15 @@ pub fn Exchange.step(edit self) -> List<Call> {
   calls
 }
 
-// None of these calls comes from the line that this one is going to, and no other is going there.
+// Any of these calls that comes from the line that this one is going to, and any other that's going
+// there, will be over before this one's last digit.
 pub spec fn has_clear_way(call: Call, calls: [Call]) -> Bool {
   line = call.wiring.route(call.number)
   every other in calls {
-    other.caller != line
-      and (other.caller == call.caller or other.wiring.route(other.number) != line)
+    if other.caller == line
+        or (other.caller != call.caller and other.wiring.route(other.number) == line) {
+      steps_left(other.stage) < steps_left(call.stage) - 3
+    }
   }
 }
 

@@ -49,9 +49,14 @@ pub fn Office.leave(edit self, edit tx: Tx, name: Name) {
 }
 
 pub fn Office.run(edit self, edit tx: Tx, name: Name, command: Command) {
-  // A try changes nothing in the game.
-  claim if command is :try_swap(_) {
+  // A try changes nothing in the game, and nor does a ready outside the hush.
+  claim if command is :try_swap(_) or (command is :ready and old @town.hour is not :hush(_)) {
     identical(self, Office { ..old self, operators: @operators })
+  }
+
+  // In the hush, a ready never puts midnight off.
+  claim if command is :ready and old @town.hour is :hush(before) {
+    @town.hour is :hush(after) and after <= min(before, 6)
   }
 
   reply: Text = match command {

@@ -16,6 +16,11 @@ pub const hush_steps = 20
 pub type Hour = evening | hush(steps_left: Countdown) | after_midnight
 pub type Countdown = Int where 1 <= it <= hush_steps
 
+fn Hour.a_step_later(self) -> Hour {
+  :hush(steps_left) = self else return self
+  if steps_left == 1 { :after_midnight } else { :hush(steps_left - 1) }
+}
+
 // Why someone is calling: about their trouble, or to chat with a friend.
 pub type Errand = trouble | chat(friend: Person)
 
@@ -116,9 +121,9 @@ pub type Town {
       or @homes.subscriber_on(Wiring.straight().route(booking.number)) == :person(booking.friend)
   }
 
-  // Every call is over before midnight,
+  // Every call will be out of the booked calls' way by midnight,
   claim if @hour is :hush(steps_left) {
-    every call in @exchange.calls { exchange.steps_left(call.stage) < steps_left }
+    every call in @exchange.calls { clears_in_time(call, steps_left, @bookings, @homes) }
   }
 
   // and after it, nothing is in a booked call's way.
@@ -132,10 +137,12 @@ pub type Town {
     (old @exchange.calls).is_prefix_of(@exchange.calls) and @friendships == old @friendships
   }
 
-  // No command makes or changes a booking, moves the clock or adds a complaint.
+  // No command makes or changes a booking or adds a complaint, and only one moves the clock.
   claim every pub method except [tick] {
-    @bookings == old @bookings and @hour == old @hour and @complaints == old @complaints
+    @bookings == old @bookings and @complaints == old @complaints
   }
+
+  claim every pub method except [tick, cut_hush_short] { @hour == old @hour }
 
 spec fn keeps_all(layout: Wiring, booked: [Booking], homes: Homes) -> Bool {
   every booking in booked {
@@ -143,14 +150,29 @@ spec fn keeps_all(layout: Wiring, booked: [Booking], homes: Homes) -> Bool {
   }
 }
 
-// No booked friend is making a call, and no two calls are going to the same line.
+// After this many steps, the call isn't on a booked caller's line, and two steps later, it isn't on
+// a booked friend's.
+spec fn clears_in_time(call: Call, steps: Int, booked: [Booking], homes: Homes) -> Bool {
+  left = exchange.steps_left(call.stage)
+  from = homes.subscriber_on(call.caller)
+  to = homes.subscriber_on(call.wiring.route(call.number))
+  every booking in booked {
+    (if from == :person(booking.caller) { left <= steps })
+      and (if to == :person(booking.caller) { left <= steps or left > steps + 3 })
+      and (if from == :person(booking.friend) or to == :person(booking.friend) {
+        left <= steps + 2
+      })
+  }
+}
+
+// A call that's still being dialed, and is going to a booked friend, will find the line free.
 spec fn leave_friends_free(calls: [Call], booked: [Booking], homes: Homes) -> Bool {
   every call in calls {
-    (every booking in booked { homes.subscriber_on(call.caller) != :person(booking.friend) })
-      and every other in calls {
-        other.caller == call.caller
-          or other.wiring.route(other.number) != call.wiring.route(call.number)
-      }
+    to = homes.subscriber_on(call.wiring.route(call.number))
+    if exchange.steps_left(call.stage) > 3
+        and any booking in booked { to == :person(booking.friend) } {
+      exchange.has_clear_way(call, calls)
+    }
   }
 }
 
@@ -311,6 +333,10 @@ spec fn is_made_by(pair: Friendship, call: Call, homes: Homes) -> Bool {
 
 spec fn has_met_needs(call: Call, homes: Homes, friendships: Friendships) -> Bool {
   (caller, answerer) = last_words_between(call, homes) else return true
+  are_needs_met(caller, answerer, friendships)
+}
+
+spec fn are_needs_met(caller: Person, answerer: Person, friendships: Friendships) -> Bool {
   (answerer.offers != caller.needs or friendships.all.any(pair => pair.needer == caller))
     and (caller.offers != answerer.needs or friendships.all.any(pair => pair.needer == answerer))
 }
@@ -386,6 +412,14 @@ pub fn Town.tick(edit self) -> List<Event> {
     }
   }
 
+  // Midnight is announced once, as the hush runs out, and there's no other hush before the morning.
+  claim result.count(event => event is :midnight(_))
+    == if old @hour is :hush(1) and not @is_happy() { 1 } else { 0 }
+
+  claim if old @hour is :after_midnight {
+    @hour is :after_midnight or result.has(:morning(old @night))
+  }
+
   // At midnight, each booked call is dialed, and goes where its number then leads.
   claim if old @hour is :hush(1) and not @is_happy() {
     every booking in old @bookings {
@@ -419,18 +453,22 @@ pub fn Town.tick(edit self) -> List<Event> {
 
   claim if @is_happy() { @waiting_bookings().is_empty() and @hour is not :hush(_) }
 
+  hour_before = @hour
   events = @move_calls()
 
   // Once the last trouble is mended, waiting bookings lapse and any hush ends.
-  if @is_happy() and @hour is not :after_midnight {
+  if @is_happy() and hour_before is not :after_midnight {
     @hour = :evening
     @bookings.clear()
+  } else if hour_before is :hush(1) {
+    return events + @strike_midnight()
   }
 
   events + @keep_time()
 }
 
 // Moves every call on by a step, and makes the friendships that come of those that end.
+// Any hush counts down at the same moment, since an early midnight is timed by these calls.
 fn Town.move_calls(edit self) -> List<Event> {
   claim every event in result { is_up_to_date(event, @exchange.calls, @homes) }
   claim every call in old @exchange.calls {
@@ -451,19 +489,20 @@ fn Town.move_calls(edit self) -> List<Event> {
       == (@friendships.all.has(pair) and not (old @friendships.all).has(pair))
   }
 
-  claim @hour == old @hour and @bookings == old @bookings
+  claim @hour == (old @hour).a_step_later() and @bookings == old @bookings
   claim @complaints == old @complaints and @night == old @night
-  claim every event in result { event is not :morning(_) }
-  claim if @hour is :hush(steps_left) {
-    every call in @exchange.calls { exchange.steps_left(call.stage) < steps_left - 1 }
+  claim every event in result { event is not :morning(_) | :midnight(_) }
+  claim if old @hour is :hush(1) {
+    every call in @exchange.calls { clears_in_time(call, 0, @bookings, @homes) }
   }
 
-  claim if @hour is :after_midnight {
+  claim if old @hour is :after_midnight {
     every event in result { not finds_friend_busy(event, @bookings) }
   }
 
   var events = List<Event>()
   calls = @exchange.step()
+  @hour = @hour.a_step_later()
   for at, call in calls {
     invariant @homes == old @homes and @exchange.wiring == old @exchange.wiring
     invariant every done in 0..at {
@@ -498,16 +537,13 @@ fn Town.move_calls(edit self) -> List<Event> {
   events
 }
 
-// Counts down to whatever comes next: an ordinary call, the hush, midnight or the morning.
+// Counts down to whatever comes next: an ordinary call, the hush or the morning.
 fn Town.keep_time(edit self) -> List<Event> {
-  proved require if @hour is :hush(steps_left) {
-    every call in @exchange.calls { exchange.steps_left(call.stage) < steps_left - 1 }
-  }
-
   claim @friendships == old @friendships and (old @exchange.calls).is_prefix_of(@exchange.calls)
   claim every event in result { is_up_to_date(event, @exchange.calls, @homes) }
   claim every event in result {
-    event is not :friendship(_) and (if event is :call(scene) { scene.stage is :lifted })
+    event is not :friendship(_) | :midnight(_)
+      and (if event is :call(scene) { scene.stage is :lifted })
   }
 
   claim if result.has(:morning(old @night)) {
@@ -533,11 +569,7 @@ fn Town.keep_time(edit self) -> List<Event> {
         events.push(@dawn())
       }
     }
-    :hush(steps_left) => {
-      if steps_left == 1 { return @strike_midnight() }
-      @hour = :hush(steps_left - 1)
-      return []
-    }
+    :hush(_) => return []
     :after_midnight => {
       if not @exchange.calls.is_empty() { return [] }
       events.push(@dawn())
@@ -554,6 +586,27 @@ fn Town.keep_time(edit self) -> List<Event> {
 
 // Brings midnight to the first step at which no ordinary call can be in a booked call's way.
 pub fn Town.cut_hush_short(edit self) {
+  // Only the count changes, and outside the hush, nothing does.
+  claim identical(self, Town { ..old self, hour: @hour })
+  claim if old @hour is not :hush(_) { identical(self, old self) }
+
+  // Midnight is never put off, and is at most six steps away.
+  claim if old @hour is :hush(before) { @hour is :hush(after) and after <= min(before, 6) }
+
+  // No earlier step would do,
+  claim if @hour is :hush(after) {
+    every sooner in 1..after {
+      any call in @exchange.calls { not clears_in_time(call, sooner, @bookings, @homes) }
+    }
+  }
+
+  // and it's the very next one, unless a call is to or from someone in a booking.
+  claim if old @hour is :hush(_) {
+    @hour is :hush(1) or any call in @exchange.calls {
+      @is_booked(call.caller) or @is_booked(call.wiring.route(call.number))
+    }
+  }
+
   :hush(steps_left) = @hour else return
   for steps in 1..steps_left {
     if not @exchange.calls.any(call => @is_in_the_way(call, steps)) {
@@ -563,8 +616,15 @@ pub fn Town.cut_hush_short(edit self) {
   }
 }
 
+spec fn Town.is_booked(self, line: Line) -> Bool {
+  @homes.subscriber_on(line) is :person(person)
+    and any booking in @bookings { person == booking.caller or person == booking.friend }
+}
+
 // The call could be on a booked caller's line at midnight, or on a booked friend's when it's rung.
 fn Town.is_in_the_way(self, call: Call, steps_to_midnight: Countdown) -> Bool {
+  claim result == not clears_in_time(call, steps_to_midnight, @bookings, @homes)
+
   overrun = call.stage.steps_to_go() - steps_to_midnight
   from = @homes.subscriber_on(call.caller)
   to = @homes.subscriber_on(call.wiring.route(call.number))
@@ -603,10 +663,12 @@ fn Town.booking_for(self, pair: Friendship) -> Booking {
 
 // Judges every booking by the wiring as it stands, and dials them all.
 fn Town.strike_midnight(edit self) -> List<Event> {
-  proved require @exchange.calls.is_empty()
+  proved require @hour is :after_midnight
+  proved require every call in @exchange.calls { clears_in_time(call, 0, @bookings, @homes) }
 
+  claim (old @exchange.calls).is_prefix_of(@exchange.calls)
   claim @friendships == old @friendships and @bookings == old @bookings
-  claim @hour is :after_midnight
+  claim @hour is :after_midnight and result.count(event => event is :midnight(_)) == 1
   claim @complaints == (old @complaints).saturating_add((old self).count_broken())
   claim every event in result { is_up_to_date(event, @exchange.calls, @homes) }
   claim every event in result {
@@ -619,13 +681,12 @@ fn Town.strike_midnight(edit self) -> List<Event> {
 
   outcomes = @bookings.map(booking => Outcome { booking, is_kept: @keeps(booking) })
   @complaints = @complaints.saturating_add(outcomes.count(outcome => not outcome.is_kept))
-  @hour = :after_midnight
 
   var events: List<Event> = [:midnight(outcomes)]
   for at, booking in copy @bookings {
     invariant @homes == old @homes and @exchange.wiring == old @exchange.wiring
     invariant @friendships == old @friendships and @bookings == old @bookings
-    invariant @hour is :after_midnight
+    invariant @hour is :after_midnight and events.count(event => event is :midnight(_)) == 1
     invariant @complaints == (old @complaints).saturating_add((old self).count_broken())
     invariant every event in events { is_up_to_date(event, @exchange.calls, @homes) }
     invariant every event in events {
@@ -636,12 +697,14 @@ fn Town.strike_midnight(edit self) -> List<Event> {
       any event in events { dials(event, done, (old self).reached_by(done.number)) }
     }
 
-    invariant @exchange.calls.size == at
-    invariant every done in 0..at {
-      @homes.subscriber_on(@exchange.calls[done].caller) == :person(@bookings[done].caller)
-        and @exchange.calls[done].number == @bookings[done].number
-        and @exchange.calls[done].wiring == @exchange.wiring
-        and @exchange.calls[done].stage is :lifted
+    invariant (old @exchange.calls).is_prefix_of(@exchange.calls)
+    invariant every call in @exchange.calls {
+      clears_in_time(call, 0, @bookings, @homes) or any done in 0..at {
+        @homes.subscriber_on(call.caller) == :person(@bookings[done].caller)
+          and call.number == @bookings[done].number
+          and call.wiring == @exchange.wiring
+          and call.stage is :lifted
+      }
     }
 
     jotting = Jotting { number: booking.number, crossed_by: booking.crossed_by }
@@ -713,7 +776,12 @@ fn Town.dial(edit self, caller: Person, errand: Errand, jotting: Jotting) -> Sce
   proved require @hour is not :hush(_)
   proved require if @hour is :after_midnight {
     (every booking in @bookings { booking.friend != caller }) and every call in @exchange.calls {
-      call.wiring == @exchange.wiring and call.number != jotting.number
+      clears_in_time(call, 0, @bookings, @homes)
+        or (call.wiring == @exchange.wiring
+          and call.number != jotting.number
+          and every booking in @bookings {
+            @homes.subscriber_on(call.caller) != :person(booking.friend)
+          })
     }
   }
 
@@ -770,6 +838,17 @@ fn Town.hang_up(edit self, scene: Scene) -> Friendship? {
 
   // Nobody makes a friend through a busy tone.
   claim if scene.stage is not :talking(_, _) { @friendships.all == old @friendships.all }
+
+  // Two people who have talked become friends if they can.
+  claim if scene.stage is :talking(_, _) and scene.answerer is :person(answerer) {
+    result == (old @friendships).possible(scene.caller, answerer)
+      and are_needs_met(scene.caller, answerer, @friendships)
+  } else {
+    result is none
+  }
+
+  claim @friendships.all
+    == if result is some(pair) { old @friendships.all + [pair] } else { old @friendships.all }
 
   @yet_to_call.retain(person => person != scene.caller)
 
