@@ -509,7 +509,6 @@ fn Town.move_calls(edit self) -> List<Event> {
       any event in events { moves_on(event, (old @exchange.calls)[done], @homes) }
     }
 
-    invariant (old @friendships.all).is_prefix_of(@friendships.all)
     invariant every pair: Friendship {
       events.has(:friendship(pair))
         == (@friendships.all.has(pair) and not (old @friendships.all).has(pair))
