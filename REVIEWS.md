@@ -24,3 +24,26 @@ Three slips were made in a scratch copy, and all 162 claims still held. README.m
 - A `swap` that also cuts the hush short. **No test in src/ notices this either,** even with `--thorough`.
 - A `ready` in the hush that also crosses two wires. Tests catch it.
 - An `again` that keeps the old town's complaints. A test catches it.
+
+## 2027-01-08, at 978d6e6: no bug found
+
+### What was tried
+This review looked where the last one didn't: at what players hear and read, and at clients that don't wait for replies. All of it was on the built server, over real sockets.
+- 60 whole towns on 30 seeds, half of them after `again`, with listening, swaps in mid-call and `ready` at random. These were compared with a separate model:
+  - About 4,900 overheard calls: the digits, who speaks, and that a rescue is heard exactly when a friendship follows.
+  - About 11,800 pages of `notes`, against what had been overheard and what either of two players had read in a small ad.
+  - 223 morning papers, against another player's lamps: the figures, the crossed lines, the society column, and that everyone made a call.
+  - Each souvenir's count of swaps, and that it stays the same through later calls and swaps.
+- README.md's first friendship, 60 times with different pauses, and odd or extreme values of `--seed` and `--pace`.
+- 200 players on one call, a 201st after they'd been idle, and SIGTERM with all of them connected.
+- 8,000 connections that were cut or reset at a random byte. No name was left taken, and nothing after `quit` was run.
+- Commands sent a byte at a time while news arrived, a last line with no newline, and lines left half typed for minutes in real time.
+- 20 players flooding commands, which didn't slow the town's clock. A player who lagged through 2.6 million swaps was told of every gap that the test could see.
+
+### For the owner to decide
+None of these breaks a rule of SPEC.md, and each could fairly be wanted. All use `--seed 1`.
+
+1. **Someone who signs in during the hush isn't told of it.** Ann: `swap 231 232`, `listen bram`. In night 2's hush she types `swap 1 2`, and quits with two steps left, so the town stands still. Cy signs in later, and gets the usual welcome. Two steps on comes "Midnight. Bookings kept: 0 of 1. Complaints: 1.", which rules out a spotless verdict. Should the welcome give the countdown?
+2. **Two friendships in one step are announced with the same count.** Within one step, Ann: `swap 231 232`, `listen bram`, `swap 1 3`, `listen silas`. Both announcements say "Troubles mended: 2 of 24.", and none says 1. The total is right.
+3. **A helper still hints at a talent that's been used.** Ann: `swap 231 232`, `listen bram`. Once he and Odile are friends: `swap 231 233`, `listen otto`. Odile still says that she's up all night and "the gulls don't chat". It sounds like a lead, but nobody needs it now.
+4. **The notebook takes a clue that its only listener missed.** Bob sends `listen bram` and 6,000 `help`s, and reads nothing. Ann makes 1,100 swaps at once. Bob is told that he fell behind, and is never sent Bram's words, but `notes` has Bram's need. NOTES.md says that it has "only what someone has overheard", so this depends on whether being plugged in counts. It takes a flood, and does no harm.
