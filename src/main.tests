@@ -426,6 +426,51 @@ test "of the players who are ready at once, one is announced, and there's one mi
   })
 }
 
+const welcome_ending = "Try these:  listen bram   paper   notes   board   help\n"
+
+// Signs in, and returns the welcome.
+fn welcome_for(name: Str) -> Text {
+  _ = receive(name)
+  send(name, name)
+}
+
+test "someone who signs in during the hush is told of it, in time to put the wires right" {
+  with_server(() => {
+    play_until_hush()
+    for (name, line) in [("bob", "quit"), ("ann", "swap 1 2")] { _ = send(name, line) }
+    while not send("ann", "bookings").contains("Midnight is 2 steps away.") { wait(500ms) }
+    _ = send("ann", "quit")
+    wait(10m)
+
+    warning = "The town is hushed. Midnight is 2 steps away. (Type: bookings, or ready)\n"
+    expect welcome_for("cy").ends_with(welcome_ending + warning)
+    _ = send("cy", "swap 1 2")
+    wait(3s)
+    expect receive("cy") == "Midnight. Bookings kept: 1 of 1. Complaints: 0.\n"
+  })
+}
+
+test "the welcome gives the count after a ready, to the newcomer alone" {
+  with_server(() => {
+    play_until_hush()
+    _ = send("ann", "ready")
+    warning = "The town is hushed. Midnight is 1 step away. (Type: bookings, or ready)\n"
+    expect welcome_for("cy").ends_with(welcome_ending + warning)
+    expect receive("ann") == "Operator Cy pulls up a stool.\n"
+  })
+}
+
+test "the welcome has no warning before the hush, or between midnight and the paper" {
+  with_server(() => {
+    expect welcome_for("cy").ends_with(welcome_ending)
+    play_until_hush()
+    _ = wait_for("ann", "Midnight. ")
+    expect welcome_for("di").ends_with(welcome_ending)
+    _ = wait_for("di", "The Bugle is out")
+    expect welcome_for("ed").ends_with(welcome_ending)
+  })
+}
+
 test "the help fits a terminal, and explains booked calls" {
   with_server(() => {
     sign_in("ann")
