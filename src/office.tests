@@ -675,3 +675,53 @@ test "ready gives the true count when midnight has to wait for the friend's own 
   expect office.pass(2).ends_with(kept_news)
   expect office.pass(3).ends_with("(click)\n* Bram the baker dials 231 for a chat with Odile.\n")
 }
+
+// ## Warning of midnight
+
+// What one of a few players does, after signing in if they have to.
+type Turn = leave | run(Command) | ready | wait(Ticks)
+type Seat = Int where 0 <= it <= 2
+
+const players: [Name; 3] = ["Ann", "Bob", "Cy"]
+
+// Returns the last count of steps to midnight that's in the text.
+fn last_countdown(told: Str) -> Int? {
+  parts = told.split_text("Midnight is ").list()
+  if parts.size == 1 { none } else { parts[parts.size - 1].cut(' ').0.to_int() }
+}
+
+// `counts` has how far off each player believes midnight to be, going by what they've been sent.
+fn Office.expect_all_warned(edit self, edit counts: Map<Name, Int>) {
+  truth: Int? = if @town.hour is :hush(steps_left) { steps_left } else { none }
+  for name in @operators.names() {
+    if last_countdown(@operators.take_output(name)) is some(steps) { counts[name] = steps }
+    expect counts.get(name) == truth
+  }
+}
+
+test "everyone on duty in the hush has been told how far off midnight is" (
+  turns: List<(Seat, Turn)>,
+) {
+  var office = office_with_booking(), tx = Tx.for_test(), counts = Map<Name, Int>()
+  _ = office.pass_until("* Nell")  // The hush is three steps off.
+  for (seat, turn) in turns {
+    name = players[seat]
+    if office.join(edit tx, name) { office.expect_all_warned(edit counts) }
+    match turn {
+      :leave => {
+        office.leave(edit tx, name)
+        counts.swap_remove(name)
+      }
+      :run(command) => office.run(edit tx, name, command)
+      :ready => office.run(edit tx, name, :ready)
+      :wait(ticks) => for _ in 0..ticks {
+        office.tick(edit tx)
+        for _, edit steps in counts { steps -= 1 }
+        counts.retain((_, steps) => steps > 0)
+        office.expect_all_warned(edit counts)
+      }
+    }
+
+    office.expect_all_warned(edit counts)
+  }
+}
