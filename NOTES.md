@@ -40,6 +40,7 @@
 - At each dawn of an unfinished town, up to three people who have been helped book a call to their helper, at the number that reaches them then. They're drawn at random, nobody is in two bookings, and there are fewer than three only when no other pair could be added.
 - A booked number never changes, even if its caller learns a newer one. It's for the booked call alone, which is made as well as the caller's ordinary one.
 - Midnight is 20 steps after the hush begins, unless someone is ready sooner, and everyone is told of both, even with lamps off. Nobody begins an ordinary call from the hush until the paper, which comes out after midnight, in the step that the last call ends.
+- Someone who signs in during the hush is told of it in the last line of their welcome, with the count that `bookings` would give. Nobody else gets that line.
 - In the hush, one operator's `ready` brings midnight to the next step, however the bookings are wired. It can't be taken back, and is for that hush alone. The others are told, even with lamps off, but only if midnight came nearer.
 - `ready` picks a later step only if a call under way could be on a booked caller's line at midnight, or on a booked friend's when the booked call rings, three steps after. It then picks the first step that's clear, which is at most six away. A call that's still being dialed is allowed its full length, so if it gets the busy tone, another `ready` may bring midnight nearer.
 - Any other call carries on through an early midnight. If it's still being dialed then, and is for a booked caller, it gets the busy tone.

@@ -82,8 +82,15 @@ pub fn countdown(steps: Int) -> Text { "Midnight is {steps.with_noun("step", "st
 
 pub fn complaints(town: Town) -> Text { "Complaints: {town.complaints}." }
 
+const hush_advice = "(Type: bookings, or ready)"
+
 pub fn hush_news() -> Text {
-  "A hush falls on the town. {countdown(town.hush_steps)} (Type: bookings, or ready)"
+  "A hush falls on the town. {countdown(town.hush_steps)} {hush_advice}"
+}
+
+// For someone who signs in after the hush has fallen.
+pub fn hush_warning(steps_left: Int) -> Text {
+  "The town is hushed. {countdown(steps_left)} {hush_advice}"
 }
 
 pub fn midnight_news(town: Town, outcomes: [Outcome]) -> Text {

@@ -40,6 +40,7 @@ pub fn Office.join(edit self, edit tx: Tx, name: Name) -> Bool {
     name,
     "Good evening, Operator {name}. {board.progress(@town)}\n\n{guide.welcome}",
   )
+  if @town.hour is :hush(steps_left) { @operators.reply(name, board.hush_warning(steps_left)) }
   true
 }
 
