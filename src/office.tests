@@ -676,6 +676,24 @@ test "ready gives the true count when midnight has to wait for the friend's own 
   expect office.pass(3).ends_with("(click)\n* Bram the baker dials 231 for a chat with Odile.\n")
 }
 
+test "ready waits for a call that's still being dialed to a booked caller" {
+  var office = office_with_booking()
+  _ = office.pass_until("* Nell")
+  _ = office.pass(2)
+  for line in ["swap 33 31", "swap 333 332", "listen ida"] { _ = office.type_in(line) }
+  expect office.pass(1).contains("A hush falls")
+
+  expect office.type_in("ready") == "You're ready. Midnight is 5 steps away.\n"
+  expect office.pass(4).contains("ringing Bram the baker")
+  expect office.pass(1).ends_with("""
+    *** Ida the librarian and Bram the baker are friends!
+    *** Operator Ann crossed the wires. Troubles mended: 2 of 24.
+    Midnight. Bookings kept: 1 of 1. Complaints: 0.
+
+    """)
+  expect office.pass(3) == "* Bram the baker dials 231 for a chat with Odile.\n"
+}
+
 // ## Warning of midnight
 
 // What one of a few players does, after signing in if they have to.
