@@ -646,3 +646,74 @@ test "a hush that's cut short among calls agrees with the plain model" (
     model.play(edit town, :wait(1), "")
   }
 }
+
+// ## A hush that's cut short against one that isn't
+
+const booked_people: [Person; 4] = [:bram, :odile, :felix, :greta]
+
+// A call that a listener prompts this many steps before the hush, with the caller's usual number
+// sent to one of those four.
+data LateCall { caller: Person, answerer: BookedPerson, steps_early: Lead }
+type BookedPerson = Int where 0 <= it <= 3
+type Lead = Int where 1 <= it <= 3
+
+fn Town.steps_to_hush(self) -> Int {
+  var town = self, steps = 1
+  while not town.tick().has(:hush) { steps += 1 }
+  steps
+}
+
+// The hush has just fallen, on the night after Odile helped Bram, and Greta helped Felix.
+fn town_hushed_during(seed: u64, calls: [LateCall]) -> Town {
+  var town = Town(seed)
+  town.introduce(:bram, :odile)
+  town.introduce(:felix, :greta)
+  town.tick_until(event => event is :morning(_))
+  for steps_left in reverse 1..=town.steps_to_hush() {
+    for LateCall { caller, answerer, steps_early } in calls {
+      if steps_early != steps_left { continue }
+      town.send(town.usual_number(caller), booked_people[answerer])
+      _ = town.plug_in(:person(caller))
+    }
+
+    _ = town.tick()
+  }
+
+  while town.hour is :evening { _ = town.tick() }
+  town
+}
+
+// Returns the rest of each call that's under way: its scene at every step, by caller.
+fn Town.rest_of_calls(self) -> Map<Person, List<Scene>> {
+  var town = self
+  var rest = Map.of(@exchange.calls, call => (@scene_of(call).caller, List<Scene>()))
+  for _ in 0..6 {
+    for event in town.tick() {
+      :call(scene) = event else continue
+      edit scenes = rest.get(scene.caller) else continue
+      if not scenes.any(earlier => earlier.stage.is_last()) { scenes.push(scene) }
+    }
+  }
+
+  rest
+}
+
+// `swaps` come after the ready, and may send the booked calls anywhere.
+test "an ordinary call ends as it would have if nobody had typed ready" (
+  seed: u64,
+  calls: List<LateCall>,
+  swaps: List<Swap>,
+) {
+  var town = town_hushed_during(seed, calls)
+  while not town.exchange.calls.is_empty() {
+    var patient = copy town, hasty = copy town
+    hasty.cut_hush_short()
+    for swap in swaps {
+      patient.swap(swap, "Bob")
+      hasty.swap(swap, "Bob")
+    }
+
+    expect hasty.rest_of_calls() == patient.rest_of_calls()
+    _ = town.tick()
+  }
+}
