@@ -18,6 +18,7 @@
 12. `try` changes nothing, and truly foretells the swap.
 13. `ready` never puts midnight off, and no night has two midnights.
 14. Outside the hush, `ready` changes nothing.
+15. An ordinary call that's under way ends as it would have if nobody had typed `ready`.
 
 ## Other rules that a player would notice
 - A line is the line to one telephone. The trunks between switches have room for any number of calls.
@@ -42,8 +43,8 @@
 - Midnight is 20 steps after the hush begins, unless someone is ready sooner, and everyone is told of both, even with lamps off. Nobody begins an ordinary call from the hush until the paper, which comes out after midnight, in the step that the last call ends.
 - Someone who signs in during the hush is told of it in the last line of their welcome, with the count that `bookings` would give. Nobody else gets that line.
 - In the hush, one operator's `ready` brings midnight to the next step, however the bookings are wired. It can't be taken back, and is for that hush alone. The others are told, even with lamps off, but only if midnight came nearer.
-- `ready` picks a later step only if a call under way could be on a booked caller's line at midnight, or on a booked friend's when the booked call rings, three steps after. It then picks the first step that's clear, which is at most six away. A call that's still being dialed is allowed its full length, so if it gets the busy tone, another `ready` may bring midnight nearer.
-- Any other call carries on through an early midnight. If it's still being dialed then, and is for a booked caller, it gets the busy tone.
+- `ready` picks a later step only if a call under way to or from a booked caller could last past midnight, or one to or from a booked friend until the booked call rings, three steps after. That includes a call that's still being dialed. It then picks the first step that's clear, which is at most six away. A call that's still being dialed is allowed its full length, so if it gets the busy tone, another `ready` may bring midnight nearer.
+- Any other call carries on through an early midnight.
 - A booking waits until midnight, when all are dialed and judged together. After that, neither `bookings` nor a swap's reply shows it. With none waiting, `bookings` gives no time for midnight.
 - Only a broken booking is a complaint, and it's one even if the call makes a friendship. In all else, a booked call is like any call to a friend, so a caller who goes astray takes down the right number.
 - The paper after a midnight names each booking as kept or broken, gives the total of complaints, and has one more small ad for each that was kept, while there are talents left to tell.

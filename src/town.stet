@@ -150,15 +150,14 @@ spec fn keeps_all(layout: Wiring, booked: [Booking], homes: Homes) -> Bool {
   }
 }
 
-// After this many steps, the call isn't on a booked caller's line, and two steps later, it isn't on
-// a booked friend's.
+// The call is over after this many steps if it's to or from a booked caller, and two steps later if
+// it's to or from a booked friend.
 spec fn clears_in_time(call: Call, steps: Int, booked: [Booking], homes: Homes) -> Bool {
   left = exchange.steps_left(call.stage)
   from = homes.subscriber_on(call.caller)
   to = homes.subscriber_on(call.wiring.route(call.number))
   every booking in booked {
-    (if from == :person(booking.caller) { left <= steps })
-      and (if to == :person(booking.caller) { left <= steps or left > steps + 3 })
+    (if from == :person(booking.caller) or to == :person(booking.caller) { left <= steps })
       and (if from == :person(booking.friend) or to == :person(booking.friend) {
         left <= steps + 2
       })
@@ -583,7 +582,7 @@ fn Town.keep_time(edit self) -> List<Event> {
   events
 }
 
-// Brings midnight to the first step at which no ordinary call can be in a booked call's way.
+// Brings midnight to the first step at which ordinary and booked calls can't spoil each other.
 pub fn Town.cut_hush_short(edit self) {
   // Only the count changes, and outside the hush, nothing does.
   claim identical(self, Town { ..old self, hour: @hour })
@@ -620,7 +619,7 @@ spec fn Town.is_booked(self, line: Line) -> Bool {
     and any booking in @bookings { person == booking.caller or person == booking.friend }
 }
 
-// The call could be on a booked caller's line at midnight, or on a booked friend's when it's rung.
+// The call may still need a booked caller's line at midnight, or a booked friend's when it's rung.
 fn Town.is_in_the_way(self, call: Call, steps_to_midnight: Countdown) -> Bool {
   claim result == not clears_in_time(call, steps_to_midnight, @bookings, @homes)
 
@@ -629,8 +628,7 @@ fn Town.is_in_the_way(self, call: Call, steps_to_midnight: Countdown) -> Bool {
   to = @homes.subscriber_on(call.wiring.route(call.number))
   @bookings.any(booking => {
     (caller, friend) = (Subscriber.person(booking.caller), Subscriber.person(booking.friend))
-    (from == caller and overrun > 0)
-      or (to == caller and 0 < overrun <= exchange.last_remark)
+    ((from == caller or to == caller) and overrun > 0)
       or ((from == friend or to == friend) and overrun >= exchange.steps_to_dial)
   })
 }

@@ -322,7 +322,7 @@ test "an early midnight waits just as long as a call is in the booked call's way
     (Person.bram, Person.odile, 5),
     (Person.odile, Person.ned, 3),
     (Person.ida, Person.odile, 3),
-    (Person.ida, Person.bram, 1),
+    (Person.ida, Person.bram, 5),
   )
   var town = town_hushed_during_call(caller, answerer)
   town.cut_hush_short()
@@ -473,12 +473,10 @@ fn Model.is_after_midnight(self) -> Bool {
   @steps_since_hush is some(steps) and steps >= @hush_length
 }
 
-// Supposing that each call is answered at its third step, and ends at its sixth.
+// No call will be from this person or for them, supposing that each ends at its sixth step.
 fn Model.will_be_free(self, person: Person, after_steps: Int) -> Bool {
-  @calls.all((caller, call) => match call.age + after_steps {
-    0..=2 => caller != person
-    3..=5 => caller != person and call.answerer != :person(person)
-    else => true
+  @calls.all((caller, call) => {
+    call.age + after_steps >= 6 or (caller != person and call.answerer != :person(person))
   })
 }
 
@@ -513,9 +511,9 @@ fn Model.book(edit self, drawn: [Booking]) {
 // Dials the booked calls, and returns whether each caller's booking is kept.
 fn Model.strike_midnight(edit self) -> Map<Person, Bool> {
   expect @calls.is_empty() or @hush_length < 6
+  expect @booked.all((caller, _) => @will_be_free(caller, 0))
   var kept = Map<Person, Bool>()
   for caller, Booked { friend, number, crossed_by: credit_at_dawn } in @booked {
-    expect @will_be_free(caller, 0)
     crossed_by: Text? = @moved_by.get(number) else credit_at_dawn
     @calls[caller] = Dialed { answerer: @directory[number], friend, crossed_by }
     kept[caller] = @directory[number] == :person(friend)
