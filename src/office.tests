@@ -220,6 +220,29 @@ test "a talent leaves the notebook once it has helped" {
   expect office.send(:notes).starts_with("There are no leads")
 }
 
+test "someone who has helped turns a caller down without a hint" {
+  var office = office_with_ann(1)
+  for line in ["swap 231 232", "listen bram"] { _ = office.type_in(line) }
+  _ = office.pass_until("are friends")
+  for line in ["swap 231 233", "listen otto"] { _ = office.type_in(line) }
+  _ = office.pass(4)
+  expect office.pass(1) == "  Odile:   You've got the wrong number, I'm afraid.\n"
+  expect office.pass(1) == "  Otto:    Well, thank you for listening. Good night.\n  (click)\n"
+}
+
+test "someone who has helped nobody hints at their talent" {
+  var office = office_with_ann(1)
+  for line in ["swap 232 233", "listen otto"] { _ = office.type_in(line) }
+  _ = office.pass(4)
+  expect office.pass(1) == """
+      Odile:   You've got the wrong number, I'm afraid.
+               Ring any hour, though. I'm up with the lamp all night, and the
+               gulls don't chat.
+
+    """
+  expect office.send(:notes).contains("is up all night")
+}
+
 test "the small ad is from the person that an overheard caller needs" {
   var office = office_with_ann(1)
   _ = office.type_in("listen ida")
