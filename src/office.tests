@@ -243,6 +243,13 @@ test "someone who has helped nobody hints at their talent" {
   expect office.send(:notes).contains("is up all night")
 }
 
+test "someone who helped in the last town hints again in a new one" {
+  var office = office_with_ann(1)
+  office.mend_every_trouble()
+  for line in ["again", "listen ida"] { _ = office.type_in(line) }
+  expect office.pass(6).contains("my notebook's full of sonnets")
+}
+
 test "the small ad is from the person that an overheard caller needs" {
   var office = office_with_ann(1)
   _ = office.type_in("listen ida")

@@ -1,5 +1,5 @@
 import ./helpers
-import ./town { Errand }
+import ./town { Errand, Town }
 
 fn transcript(
   caller: Person,
@@ -40,4 +40,53 @@ test "nobody answers a call that gets the busy tone" {
   heard = so_far(helpers.scene(:bram, :trouble, :person(:odile), helpers.busy))
   expect heard.size == 4 and heard.all(passage => passage.clue is none)
   expect heard[3].text == "  3 ... busy. The line to Odile the lighthouse keeper is in use."
+}
+
+// Whose hints are in these passages.
+fn hinters_in(passages: [Passage]) -> List<Person> {
+  heard = passages.map(passage => passage.text.words().list().join(" ")).join(" ")
+  hinters = Person.all.filter(person => heard.contains(stories.about(person.offers).aside))
+  for person in Person.all {
+    expect passages.any(passage => passage.clue == :offer(person)) == hinters.has(person)
+  }
+
+  hinters
+}
+
+// Checks each call for this many steps, as it's heard live, and by someone who plugs in late.
+fn expect_true_hints(edit town: Town, edit have_helped: Set<Person>, steps: Int) {
+  for _ in 0..steps {
+    for event in town.tick() {
+      if event is :friendship(pair) { have_helped.add(pair.helper) }
+      :call(scene) = event else continue
+      :talking(_, remark) = scene.stage else continue
+      is_turned_down = scene.friendship is none and (scene.errand is :trouble or scene.is_astray())
+      due = Person.all.filter(person => {
+        is_turned_down and scene.answerer == :person(person) and not have_helped.has(person)
+      })
+
+      expect hinters_in([latest(scene)]) == if remark == 2 { due } else { [] }
+      if remark == 3 { expect hinters_in(so_far(scene)) == due }
+    }
+  }
+}
+
+type Steps = Int where 0 <= it <= 6
+
+// Each of `calls` is sent to that answerer, or else to the caller's helper.
+test "a hint is heard exactly when someone who has helped nobody turns a caller down" (
+  seed: u64,
+  calls: List<(Person, Person?, Steps)>,
+) {
+  var town = Town(seed), have_helped = Set<Person>()
+  for (caller, answerer, steps) in calls {
+    helper = Person.all.first_where(person => person.offers == caller.needs) else panic("no helper")
+    wiring = copy town.exchange.wiring
+    line = wiring.route(town.number_of(answerer else helper))
+    for swap in wiring.swaps_to_send(town.usual_number(caller), line) { town.swap(swap, "Ann") }
+    _ = town.plug_in(:person(caller))
+    expect_true_hints(edit town, edit have_helped, steps)
+  }
+
+  expect_true_hints(edit town, edit have_helped, 130)
 }
