@@ -51,6 +51,7 @@
 - When the last trouble is mended, waiting bookings lapse without complaint, and any hush ends. If it's mended between midnight and the paper, the souvenir edition names that midnight's bookings.
 - The inspector's verdict is "spotless" for no complaints, "satisfactory" for 1 to 5, and "a disgrace" for more. A new town has no bookings or complaints.
 - `try` refuses what `swap` refuses. Nobody else is told of it, and it isn't counted as a swap.
+- A person who turns a caller down hints at their talent, unless they've already helped someone in this town. Having been helped makes no difference, and the call takes as many steps either way.
 - All players share one notebook. It has only what someone has overheard or read in a small ad, and leaves out what's settled.
 - A player isn't shown lamps while listening to a call.
 - Only the latest paper is kept. Once the town is happy, its souvenir edition has the stories of the last night's friendships, and stays until someone types `again`.

@@ -18,5 +18,15 @@ pub fn scene(
   friendship: Friendship? = none,
 ) -> Scene {
   number = Number { first: 1, second: 2, third: 3 }
-  Scene { caller, errand, number, stage, line, answerer, friendship, crossed_by: none }
+  Scene {
+    caller,
+    errand,
+    number,
+    stage,
+    line,
+    answerer,
+    has_answerer_helped: false,
+    friendship,
+    crossed_by: none,
+  }
 }

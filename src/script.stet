@@ -127,7 +127,7 @@ fn opening(scene: Scene) -> Passage {
   )
 }
 
-// The answerer is no help, but lets slip what they're good for.
+// The answerer is no help, but lets slip what they're good for, while somebody still needs it.
 fn turn_down(scene: Scene) -> Passage {
   refusal = match scene.answerer {
     _ if not scene.is_astray() => stories.about(scene.caller.needs).retort
@@ -137,6 +137,7 @@ fn turn_down(scene: Scene) -> Passage {
   }
 
   answerer = scene.answerer.as_person() else return say(scene.answerer, refusal)
+  if scene.has_answerer_helped { return say(scene.answerer, refusal) }
   say(scene.answerer, "{refusal}\n{stories.about(answerer.offers).aside}", :offer(answerer))
 }
 

@@ -4,7 +4,7 @@ import ./cast { Help }
 pub data Story {
   plea: Str,      // The person in need explains it,
   retort: Str,    // and their usual wrong number answers.
-  aside: Str,     // The helper lets their talent slip, to anyone who rings.
+  aside: Str,     // The helper lets their talent slip, to anyone who rings, until it's used.
   rescue: Str,    // The helper hears the plea at last.
   headline: Str,  // The newspaper reports it.
   news: Str,      // On later calls, the one who was helped has news,

@@ -39,10 +39,11 @@ pub data Scene {
   errand: Errand,
   number: Number,
   stage: Stage,
-  line: Line,               // where the call is going
-  answerer: Subscriber,     // who lives there
-  friendship: Friendship?,  // what comes of it, if they talk
-  crossed_by: Text?,        // the operator to credit, which is fixed when it's dialed
+  line: Line,                 // where the call is going
+  answerer: Subscriber,       // who lives there
+  has_answerer_helped: Bool,  // anyone, before this call
+  friendship: Friendship?,    // what comes of it, if they talk
+  crossed_by: Text?,          // the operator to credit, which is fixed when it's dialed
 }
 
 pub fn Scene.intended(self) -> Subscriber {
@@ -878,6 +879,7 @@ fn Town.scene_of(self, call: Call) -> Scene {
     stage: call.stage,
     line,
     answerer,
+    has_answerer_helped: answerer is :person(person) and @friendships.has_helped(person),
     friendship: if answerer is :person(other) {
       @friendships.possible(caller, other)
     } else {
