@@ -97,6 +97,21 @@ test "each friendship's story is printed exactly once" (seed: u64, first: List<(
   }
 }
 
+test "two friendships in one step each get their own count" {
+  var office = office_with_ann(1)
+  for line in ["swap 231 232", "listen bram", "swap 1 3", "listen silas"] {
+    _ = office.type_in(line)
+  }
+
+  expect not office.pass(5).contains("are friends")
+  expect office.pass(1).lines().filter(row => row.starts_with("***")) == [
+    "*** Bram the baker and Odile the lighthouse keeper are friends!",
+    "*** Operator Ann crossed the wires. Troubles mended: 1 of 24.",
+    "*** Silas the undertaker and Vera the vet are friends!",
+    "*** Operator Ann crossed the wires. Troubles mended: 2 of 24.",
+  ]
+}
+
 test "a town can be started over once it's happy, and not before" {
   var office = office_with_ann(1)
   expect office.send(:again)
