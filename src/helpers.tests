@@ -30,3 +30,7 @@ pub fn scene(
     crossed_by: none,
   }
 }
+
+pub fn helper_for(needer: Person) -> Person {
+  Person.all.first_where(person => person.offers == needer.needs) else panic("no helper")
+}

@@ -1,5 +1,6 @@
 import ./bookings { Booking }
 import ./cast { Person }
+import ./helpers
 import ./stories
 import ./wiring { Number }
 
@@ -43,7 +44,7 @@ fn Office.connect(edit self, number: Number, to: Person) {
 // Sends a caller to their helper, and listens until they get through. Returns the papers that come
 // out meanwhile.
 fn Office.mend(edit self, needer: Person) -> Text {
-  helper = Person.all.first_where(person => person.offers == needer.needs) else panic("no helper")
+  helper = helpers.helper_for(needer)
   @connect(@town.usual_number(needer), helper)
 
   var papers = ""
@@ -110,6 +111,35 @@ test "two friendships in one step each get their own count" {
     "*** Silas the undertaker and Vera the vet are friends!",
     "*** Operator Ann crossed the wires. Troubles mended: 2 of 24.",
   ]
+}
+
+// Has these people all dial their helpers at once, and returns the counts that are then announced.
+fn Office.mend_together(edit self, needers: [Person]) -> List<Text> {
+  for needer in needers {
+    @connect(@town.usual_number(needer), helpers.helper_for(needer))
+    _ = @send(:listen(:person(needer)))
+  }
+
+  @pass(6).lines().filter_map(row => Text(try row.cut_text("crossed the wires. ").1))
+}
+
+test "a town's announcements count from 1 to 24, however its friendships fall together" (
+  seed: u64,
+  groups: List<List<Person>>,
+) {
+  var office = office_with_ann(seed)
+  for _ in 0..2 {
+    var counts = List<Text>()
+    for group in groups { counts.append(office.mend_together(group)) }
+    for needer in Person.all {
+      while office.town.friendships.helper_of(needer) is none {
+        counts.append(office.mend_together([needer]))
+      }
+    }
+
+    expect counts == List.filled_by(24, at => "Troubles mended: {at + 1} of 24.")
+    _ = office.send(:again)
+  }
 }
 
 test "a town can be started over once it's happy, and not before" {

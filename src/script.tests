@@ -80,9 +80,8 @@ test "a hint is heard exactly when someone who has helped nobody turns a caller 
 ) {
   var town = Town(seed), have_helped = Set<Person>()
   for (caller, answerer, steps) in calls {
-    helper = Person.all.first_where(person => person.offers == caller.needs) else panic("no helper")
     wiring = copy town.exchange.wiring
-    line = wiring.route(town.number_of(answerer else helper))
+    line = wiring.route(town.number_of(answerer else helpers.helper_for(caller)))
     for swap in wiring.swaps_to_send(town.usual_number(caller), line) { town.swap(swap, "Ann") }
     _ = town.plug_in(:person(caller))
     expect_true_hints(edit town, edit have_helped, steps)
