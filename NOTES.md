@@ -19,6 +19,7 @@
 13. `ready` never puts midnight off, and no night has two midnights.
 14. Outside the hush, `ready` changes nothing.
 15. An ordinary call that's under way ends as it would have if nobody had typed `ready`.
+16. A town's announcements count its mended troubles from 1 to 24, each number once.
 
 ## Other rules that a player would notice
 - A line is the line to one telephone. The trunks between switches have room for any number of calls.

@@ -112,12 +112,14 @@ pub fn lamp(scene: Scene) -> Text? {
   }
 }
 
+// The count stops at this friendship, since the same step may have made later ones.
 pub fn good_news(town: Town, pair: Friendship) -> Text {
   proved require town.friendships.all.has(pair)
 
+  earlier = town.friendships.all.find(pair) else panic("the town has this friendship")
   """
     *** {pair.needer.title()} and {pair.helper.title()} are friends!
-    *** Operator {town.credit_for(pair)} crossed the wires. {progress(town)}
+    *** Operator {town.credit_for(pair)} crossed the wires. {mended(earlier + 1)}
     """
 }
 
@@ -130,6 +132,6 @@ pub fn list_friends(town: Town) -> Text {
   unicode.format_table(rows, []) + progress(town)
 }
 
-pub fn progress(town: Town) -> Text {
-  "Troubles mended: {town.friendships.all.size} of {Person.all.size}."
-}
+pub fn progress(town: Town) -> Text { mended(town.friendships.all.size) }
+
+fn mended(count: Int) -> Text { "Troubles mended: {count} of {Person.all.size}." }
