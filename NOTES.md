@@ -20,6 +20,7 @@
 14. Outside the hush, `ready` changes nothing.
 15. An ordinary call that's under way ends as it would have if nobody had typed `ready`.
 16. A town's announcements count its mended troubles from 1 to 24, each number once.
+17. Nothing that a player does in the hush, except `ready`, changes how far off midnight is.
 
 ## Other rules that a player would notice
 - A line is the line to one telephone. The trunks between switches have room for any number of calls.

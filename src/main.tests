@@ -426,6 +426,44 @@ test "of the players who are ready at once, one is announced, and there's one mi
   })
 }
 
+test "nothing that players do in the hush, but ready, changes how far off midnight is" {
+  lines = [
+    "swap 1 2",
+    "swap 1 2",
+    "try 1 2",
+    "listen bram",
+    "listen clock",
+    "notes",
+    "friends",
+    "paper",
+    "board",
+    "trace 231",
+    "again",
+    "quiet",
+    "who",
+    "help",
+    "swap 1 1",
+  ]
+  with_server(() => {
+    play_until_hush()
+    hush = checkpoint()
+
+    // They go in one write, so that all of this fits in the hush's first step.
+    replies = send("ann", lines.join("\nbookings\n") + "\nbookings")
+    expect replies.count("Midnight is 20 steps away.") == lines.size
+
+    _ = send("bob", "quit")
+    for name in ["cy", "di"] { sign_in(name) }
+    _ = send("cy", "quit")
+    close("di")
+    expect receive("ann").ends_with("Operator Di goes home.\n")
+    expect send("ann", "bookings").contains("Midnight is 20 steps away.")
+
+    expect wait_for("ann", "Midnight") == "Midnight. Bookings kept: 1 of 1. Complaints: 0.\n"
+    expect (checkpoint().at - hush.at).ceil_div(1500) == 20  // A step is 1,500 ms.
+  })
+}
+
 const welcome_ending = "Try these:  listen bram   paper   notes   board   help\n"
 
 // Signs in, and returns the welcome.

@@ -24,6 +24,14 @@ pub type Office {
 }
   // The paper reports only friendships that this town has.
   claim every pair in @report.friendships { @town.friendships.all.has(pair) }
+  // A finished town has no hush, so starting over can't end one.
+  claim if @town.is_happy() { @town.hour is not :hush(_) }
+
+  // In the hush, only the clock and a ready change how far off midnight is. `run` says which
+  // command that is.
+  claim every method except [tick, run, ready] {
+    if old @town.hour is :hush(_) { @town.hour == old @town.hour }
+  }
 
 fn Office.visit_tables(edit self, edit visitor: Visitor) { @operators.visit_tables(edit visitor) }
 
@@ -59,6 +67,9 @@ pub fn Office.run(edit self, edit tx: Tx, name: Name, command: Command) {
   claim if command is :ready and old @town.hour is :hush(before) {
     @town.hour is :hush(after) and after <= min(before, 6)
   }
+
+  // No other command changes how far off it is.
+  claim if command is not :ready and old @town.hour is :hush(_) { @town.hour == old @town.hour }
 
   reply: Text = match command {
     :listen(subscriber) => @listen(name, subscriber)
