@@ -1,8 +1,5 @@
 # Notes
 
-## Open questions about the spec
-- **What should `ready` do while an ordinary call is in a booked call's way?** A call that a listener prompted just before the hush can run six steps into it. If it has a booked caller's or friend's line, midnight at the next step would break rule 4 or 11. So there `ready` brings midnight only as near as that call allows, and gives the true count, as in "You're ready. Midnight is 4 steps away." The alternative is to cut the call off, which could cost a friendship.
-
 ## Rules that must always hold
 1. A call goes where the wiring led when it was dialed, whatever is swapped afterward.
 2. Every telephone can be reached by exactly one number.
@@ -38,6 +35,7 @@
 - A line is in use from the moment that its receiver is lifted, so ringing yourself gets the busy tone. If two calls reach a line together, the older gets it.
 - The credit for a friendship goes to the operator who had the credit for the number when it was dialed, and stays with them.
 - A swap gives its operator the credit for the numbers that it moves, unless it's an undoing: a swap of the same two contacts as the town's previous one, in either order and by anyone. That puts every number's credit back as it stood before the previous swap, so a third such swap restores what the first gave.
+- Only the very next swap is an undoing, so two swaps that are undone in reverse order take the credit.
 - Time, calls, other commands and refused swaps don't come between a swap and its undoing. An undoing is announced and counted like any swap. A new town has no previous swap.
 - If a friend dials a number that nobody has the credit for, the call is credited to whoever had it when they took the number down. A booked number is taken down at dawn.
 - At each dawn of an unfinished town, up to three people who have been helped book a call to their helper, at the number that reaches them then. They're drawn at random, nobody is in two bookings, and there are fewer than three only when no other pair could be added.
@@ -45,7 +43,7 @@
 - Midnight is 20 steps after the hush begins, unless someone is ready sooner, and everyone is told of both, even with lamps off. Nobody begins an ordinary call from the hush until the paper, which comes out after midnight, in the step that the last call ends.
 - Someone who signs in during the hush is told of it in the last line of their welcome, with the count that `bookings` would give. Nobody else gets that line.
 - In the hush, one operator's `ready` brings midnight to the next step, however the bookings are wired. It can't be taken back, and is for that hush alone. The others are told, even with lamps off, but only if midnight came nearer.
-- `ready` picks a later step only if a call under way to or from a booked caller could last past midnight, or one to or from a booked friend until the booked call rings, three steps after. That includes a call that's still being dialed. It then picks the first step that's clear, which is at most six away. A call that's still being dialed is allowed its full length, so if it gets the busy tone, another `ready` may bring midnight nearer.
+- `ready` picks a later step only if a call under way to or from a booked caller could last past midnight, or one to or from a booked friend until the booked call rings, three steps after. That includes a call that's still being dialed. It then picks the first step that's clear, which is at most six away, however the booking is wired. No call is cut off. A call that's still being dialed is allowed its full length, so if it gets the busy tone, another `ready` may bring midnight nearer.
 - Any other call carries on through an early midnight.
 - A booking waits until midnight, when all are dialed and judged together. After that, neither `bookings` nor a swap's reply shows it. With none waiting, `bookings` gives no time for midnight.
 - Only a broken booking is a complaint, and it's one even if the call makes a friendship. In all else, a booked call is like any call to a friend, so a caller who goes astray takes down the right number.
@@ -54,7 +52,7 @@
 - The inspector's verdict is "spotless" for no complaints, "satisfactory" for 1 to 5, and "a disgrace" for more. A new town has no bookings or complaints.
 - `try` refuses what `swap` refuses. Nobody else is told of it, and it isn't counted as a swap.
 - A person who turns a caller down hints at their talent, unless they've already helped someone in this town. Having been helped makes no difference, and the call takes as many steps either way.
-- All players share one notebook. It has only what someone has overheard or read in a small ad, and leaves out what's settled.
+- All players share one notebook. It has only what someone has overheard or read in a small ad, and leaves out what's settled. A clue counts as overheard if an operator was plugged in when it was said, even one who had fallen behind.
 - A player isn't shown lamps while listening to a call.
 - Only the latest paper is kept. Once the town is happy, its souvenir edition has the stories of the last night's friendships, and stays until someone types `again`.
 - The layout after `again` is drawn at random from those in which everyone has moved. Someone may return to a home from an earlier town.
