@@ -106,6 +106,22 @@ test "lamps show the town's calls, except to a player who asks for quiet" {
   })
 }
 
+const idas_call = """
+  Ida the librarian lifts the receiver and dials 332.
+    3 ... Hillside
+    3 ... Badger End
+    2 ... ringing Ned the constable
+    Ned:     Police. Hello, hello, hello.
+    Ida:     Something small is eating the books. It's got through Dickens, and
+             begun Eliot.
+    Ned:     I can't arrest them, Ida. The handcuffs slide right off.
+             I'd take a note, but my notebook's full of sonnets. It's a quiet
+             beat.
+    Ida:     Well, thank you for listening. Good night.
+    (click)
+
+  """
+
 test "a listener hears a call from the first digit, even if they plug in late" {
   with_server(() => {
     sign_in("ann")
@@ -116,21 +132,7 @@ test "a listener hears a call from the first digit, even if they plug in late" {
     wait(6s)
 
     heard = hear_out("bob", "listen ned\n")
-    expect heard == """
-      Ida the librarian lifts the receiver and dials 332.
-        3 ... Hillside
-        3 ... Badger End
-        2 ... ringing Ned the constable
-        Ned:     Police. Hello, hello, hello.
-        Ida:     Something small is eating the books. It's got through Dickens, and
-                 begun Eliot.
-        Ned:     I can't arrest them, Ida. The handcuffs slide right off.
-                 I'd take a note, but my notebook's full of sonnets. It's a quiet
-                 beat.
-        Ida:     Well, thank you for listening. Good night.
-        (click)
-
-      """
+    expect heard == idas_call
     expect opening + receive("ann") == heard
   })
 }
@@ -627,5 +629,116 @@ test "a shutdown doesn't wait for an idle player" {
     expect since.exit_codes() == [0]
     expect checkpoint().at - since.at < 1000
     expect receive("ann") == "The exchange is closing. Good night.\n"
+  })
+}
+
+test "a name that's on duty is refused in any case, and the caller can give another" {
+  with_server(() => {
+    sign_in("ann")
+    _ = receive("second")
+    expect send("second", "ANN") == "Operator Ann is already on duty. What else do they call you?\n"
+    expect send("second", "abe").starts_with("Good evening, Operator Abe.")
+    expect receive("ann") == "Operator Abe pulls up a stool.\n"
+    expect send("ann", "who") == "On duty: Abe, Ann.\n"
+  })
+}
+
+test "a recording can be listened to once it has answered, and not before" {
+  with_server(() => {
+    take_turns([("bob", "quiet"), ("ann", "listen bram")])
+    expect send("bob", "listen weather")
+      == "Nobody is calling the weather line, and a recording makes no calls.\n"
+
+    _ = wait_for("ann", "ringing the weather line")
+    expect hear_out("bob", "listen weather\n") == """
+      Bram the baker lifts the receiver and dials 231.
+        2 ... Old Town
+        3 ... Pudding Court
+        1 ... ringing the weather line
+        Weather: Here is the forecast for Muddlecombe and the bay.
+        Bram:    It's just me and the dough at three in the morning. I only want to
+                 hear a voice.
+        Weather: ...turning cold and lonely inland, with no change expected before
+                 dawn.
+        Bram:    Well, thank you for listening. Good night.
+        (click)
+
+      """
+  })
+}
+
+test "a listener who moves to another call hears and notes no more of the first" {
+  with_server(() => {
+    sign_in("ann")
+    _ = send("ann", "quiet\nlisten bram")
+    _ = wait_for("ann", "Here is the forecast")
+    expect hear_out("ann", "listen ida\n") == idas_call
+    expect send("ann", "notes") == """
+      IN NEED  DIALS  GETS  WANTS
+      Ida      332    Ned   a guard against small eaters of books
+
+      OF USE  IS AT  TALENT
+      Ned     332    fills notebooks with sonnets
+
+      """
+  })
+}
+
+test "a call to a friend that goes astray gives away a talent, and no need" {
+  with_server(() => {
+    sign_in("ann")
+    expect hear_out("ann", "swap 231 232\nlisten bram\n").contains("are friends!")
+    heard = hear_out("ann", "swap 1 2\nlisten bram\n")
+    expect heard.ends_with("""
+        Una:     It's those operators again.
+                 Forgive the chattering teeth. I do the bay and back each dawn, in
+                 all weathers.
+        Bram:    I'll ask around for the new number. Good night!
+        (click)
+
+      """)
+    expect send("ann", "notes") == """
+      OF USE  IS AT  TALENT
+      Una     231    crosses the bay each dawn, without a boat
+
+      """
+  })
+}
+
+test "a recording answers a stray plea with its message, and has no talent to note" {
+  with_server(() => {
+    sign_in("ann")
+    expect hear_out("ann", "swap 231 233\nlisten otto\n").contains("""
+        Weather: ...rain at first, and then more of it, becoming personal by
+                 Thursday.
+      """)
+    expect send("ann", "notes") == """
+      IN NEED  DIALS  GETS     WANTS
+      Otto     233    Weather  a dinner that can't be burned
+
+      """
+  })
+}
+
+test "bookings counts the last caller of the night as one person" {
+  with_server(() => {
+    sign_in("ann")
+    _ = send("ann", "swap 231 232\nlisten bram")
+    _ = wait_for("ann", "The Bugle is out")
+    _ = wait_for("ann", "* Nell")
+    expect send("ann", "bookings")
+      .ends_with("Before the hush and midnight: 1 person yet to call. Complaints: 0.\n")
+  })
+}
+
+test "there are other ways to ask for help, and each mistake gets its own advice" {
+  with_server(() => {
+    sign_in("ann")
+    help = send("ann", "help")
+    for line in ["?", "help swap"] { expect send("ann", line) == help }
+    expect send("ann", "listen zed")
+      == "Listen to whom? Give a name from the board, as in: listen bram\n"
+    expect send("ann", "trace 214") == "A number has three digits from 1 to 3, as in: trace 213\n"
+    expect send("ann", "swap 12 12") == "That's the same contact twice.\n"
   })
 }
