@@ -1,0 +1,324 @@
+// A call, from the lifted receiver to the click, and the friendship that may come of it.
+part of town
+
+// Why someone is calling: about their trouble, or to chat with a friend.
+pub type Errand = trouble | chat(friend: Person)
+
+// The parts of a call that the exchange doesn't know.
+data Ticket { errand: Errand, crossed_by: Text? }
+
+// A call at one moment, in terms of the people on it.
+pub data Scene {
+  caller: Person,
+  errand: Errand,
+  number: Number,
+  stage: Stage,
+  line: Line,                 // where the call is going
+  answerer: Subscriber,       // who lives there
+  has_answerer_helped: Bool,  // anyone, before this call
+  friendship: Friendship?,    // what comes of it, if they talk
+  crossed_by: Text?,          // the operator to credit, which is fixed when it's dialed
+}
+
+pub fn Scene.intended(self) -> Subscriber {
+  match @errand {
+    :trouble => cast.usually_rings(@caller)
+    :chat(friend) => :person(friend)
+  }
+}
+
+pub fn Scene.is_astray(self) -> Bool { @answerer != @intended() }
+
+fn Town.scene_of(self, call: Call) -> Scene {
+  proved require has_ticket(call, @homes, @tickets, @friendships)
+
+  caller = @homes.subscriber_on(call.caller).as_person() else panic("recordings make no calls")
+  ticket = @tickets.get(caller) else panic("every call has a ticket")
+  line = call.wiring.route(call.number)
+  answerer = @homes.subscriber_on(line)
+  Scene {
+    caller,
+    errand: ticket.errand,
+    crossed_by: ticket.crossed_by,
+    number: call.number,
+    stage: call.stage,
+    line,
+    answerer,
+    has_answerer_helped: answerer is :person(person) and @friendships.has_helped(person),
+    friendship: if answerer is :person(other) {
+      @friendships.possible(caller, other)
+    } else {
+      none
+    },
+  }
+}
+
+// The caller is a person with a ticket, and it names an operator if the call can make a friendship.
+spec fn has_ticket(
+  call: Call,
+  homes: Homes,
+  tickets: Map<Person, Ticket>,
+  friendships: Friendships,
+) -> Bool {
+  :person(caller) = homes.subscriber_on(call.caller) else return false
+  ticket = tickets.get(caller) else return false
+  :person(answerer) = homes.subscriber_on(call.wiring.route(call.number)) else return true
+  ticket.crossed_by is not none or friendships.possible(caller, answerer) is none
+}
+
+// ## Dialing
+
+fn Town.call_with(self, subscriber: Subscriber) -> Scene? {
+  @scene_of(try @exchange.call_on(@homes.line_of(subscriber)))
+}
+
+// Returns the call that's on a subscriber's line. If there's none, the click of the operator's plug
+// reminds a person to make theirs, so that players needn't wait for it. From the hush until the
+// morning, they keep the line free instead.
+pub fn Town.plug_in(edit self, subscriber: Subscriber) -> Scene? {
+  // It's that subscriber's call, and in the evening only a recording can be without one.
+  claim if result is some(scene) {
+    subscriber == :person(scene.caller)
+      or (scene.answerer == subscriber and scene.stage is :talking(_, _))
+  }
+
+  claim if subscriber is :person(_) and old @hour is :evening { result is not none }
+  claim if result is some(scene) { exchange.is_on_the_way(scene.stage, scene.line) }
+
+  // From the hush until the morning, it starts no call.
+  claim if old @hour is not :evening { @exchange.calls == old @exchange.calls }
+
+  // The call is really in the exchange, and isn't over.
+  claim if result is some(scene) {
+    not scene.stage.is_last() and is_up_to_date(:call(scene), @exchange.calls, @homes)
+  }
+
+  if @call_with(subscriber) is some(scene) { return scene }
+  if @hour is not :evening { return none }
+  @start_call(try subscriber.as_person())
+}
+
+fn Town.start_call(edit self, caller: Person) -> Scene {
+  proved require not @exchange.calls.any(call => call.holds(@homes.line_of(:person(caller))))
+  proved require @hour is :evening
+
+  // The call is for whoever the number reaches now.
+  claim result.caller == caller and result.answerer == (old self).reached_by(result.number)
+
+  errand = @choose_errand(caller)
+  jotting = match errand {
+    :trouble => Jotting { number: @usual_number(caller), crossed_by: none }
+    :chat(friend) => @jotted_numbers.get((caller, friend)) else panic("friends trade numbers")
+  }
+
+  @dial(caller, errand, jotting)
+}
+
+// A trouble comes first. Once it's over, a person has time for their friends.
+fn Town.choose_errand(edit self, caller: Person) -> Errand {
+  claim (result is :trouble) == (@friendships.helper_of(caller) is none)
+  claim if result is :chat(friend) { @friendships.are_friends(caller, friend) }
+  claim identical(self, Town { ..old self, rng: @rng })
+
+  if @friendships.helper_of(caller) is none { return :trouble }
+  :chat(@rng.choice(@friendships.friends_of(caller)) else panic("a helper is a friend"))
+}
+
+// Dials a number that the caller has down, for an ordinary call or a booked one.
+fn Town.dial(edit self, caller: Person, errand: Errand, jotting: Jotting) -> Scene {
+  proved require not @exchange.calls.any(call => call.holds(@homes.line_of(:person(caller))))
+  proved require @hour is not :hush(_)
+  proved require if @hour is :after_midnight {
+    (every booking in @bookings { booking.friend != caller }) and every call in @exchange.calls {
+      clears_in_time(call, 0, @bookings, @homes)
+        or (call.wiring == @exchange.wiring
+          and call.number != jotting.number
+          and every booking in @bookings {
+            @homes.subscriber_on(call.caller) != :person(booking.friend)
+          })
+    }
+  }
+
+  proved require if errand is :chat(friend) { @friendships.are_friends(caller, friend) }
+  proved require if jotting.crossed_by is none {
+    @homes.subscriber_on(Wiring.straight().route(jotting.number)) == match errand {
+      :trouble => cast.usually_rings(caller)
+      :chat(friend) => :person(friend)
+    }
+  }
+
+  claim result.caller == caller and result.number == jotting.number and result.stage is :lifted
+  claim result.answerer == (old self).reached_by(jotting.number)
+
+  // A number that was taken down before its swap was undone goes astray, though it may now have no
+  // credit of its own.
+  number = jotting.number
+  crossed_by: Text? = @number_credits.get(number) else jotting.crossed_by
+
+  prove if crossed_by is none {
+    @reached_by(number) == match errand {
+      :trouble => cast.usually_rings(caller)
+      :chat(friend) => :person(friend)
+    }
+  }
+
+  prove if crossed_by is none and @reached_by(number) is :person(answerer) {
+    @friendships.possible(caller, answerer) is none
+  }
+
+  prove every other in @exchange.calls { @homes.subscriber_on(other.caller) != :person(caller) }
+
+  call =
+    @exchange.dial(@homes.line_of(:person(caller)), number) else panic("the caller's line is free")
+  @tickets[caller] = Ticket { errand, crossed_by }
+  @scene_of(call)
+}
+
+// ## Talking and hanging up
+
+// Moves every call on by a step, and makes the friendships that come of those that end.
+// Any hush counts down at the same moment, since an early midnight is timed by these calls.
+fn Town.move_calls(edit self) -> List<Event> {
+  claim every event in result { is_up_to_date(event, @exchange.calls, @homes) }
+  claim every call in old @exchange.calls {
+    any event in result { moves_on(event, call, @homes) }
+  }
+
+  claim every pair in @friendships.all {
+    (old @friendships.all).has(pair)
+      or any call in old @exchange.calls { is_made_by(pair, call, @homes) }
+  }
+
+  claim every call in old @exchange.calls { has_met_needs(call, @homes, @friendships) }
+
+  claim (old @friendships.all).is_prefix_of(@friendships.all)
+
+  claim every pair: Friendship {
+    result.has(:friendship(pair))
+      == (@friendships.all.has(pair) and not (old @friendships.all).has(pair))
+  }
+
+  claim @hour == (old @hour).a_step_later() and @bookings == old @bookings
+  claim @complaints == old @complaints and @night == old @night
+  claim every event in result { event is not :morning(_) | :midnight(_) }
+  claim if old @hour is :hush(1) {
+    every call in @exchange.calls { clears_in_time(call, 0, @bookings, @homes) }
+  }
+
+  claim if old @hour is :after_midnight {
+    every event in result { not finds_friend_busy(event, @bookings) }
+  }
+
+  var events = List<Event>()
+  calls = @exchange.step()
+  @hour = @hour.a_step_later()
+  for at, call in calls {
+    invariant @homes == old @homes and @exchange.wiring == old @exchange.wiring
+    invariant every done in 0..at {
+      any event in events { moves_on(event, (old @exchange.calls)[done], @homes) }
+    }
+
+    invariant every pair: Friendship {
+      events.has(:friendship(pair))
+        == (@friendships.all.has(pair) and not (old @friendships.all).has(pair))
+    }
+
+    invariant every pair in @friendships.all {
+      (old @friendships.all).has(pair)
+        or any earlier in old @exchange.calls { is_made_by(pair, earlier, @homes) }
+    }
+
+    invariant every done in 0..at {
+      has_met_needs((old @exchange.calls)[done], @homes, @friendships)
+    }
+
+    invariant every each in calls { has_ticket(each, @homes, @tickets, @friendships) }
+
+    scene = @scene_of(call)
+    events.push(:call(scene))
+    if scene.stage.is_last() and @hang_up(scene) is some(pair) {
+      events.push(:friendship(pair))
+      if @is_happy() { events.push(:happy_ending) }
+    }
+  }
+
+  events
+}
+
+// Returns the friendship that the call has made.
+fn Town.hang_up(edit self, scene: Scene) -> Friendship? {
+  proved require if scene.answerer is :person(answerer) and scene.crossed_by is none {
+    @friendships.possible(scene.caller, answerer) is none
+  }
+
+  // Nobody makes a friend through a busy tone.
+  claim if scene.stage is not :talking(_, _) { @friendships.all == old @friendships.all }
+
+  // Two people who have talked become friends if they can.
+  claim if scene.stage is :talking(_, _) and scene.answerer is :person(answerer) {
+    result == (old @friendships).possible(scene.caller, answerer)
+      and are_needs_met(scene.caller, answerer, @friendships)
+  } else {
+    result is none
+  }
+
+  claim @friendships.all
+    == if result is some(pair) { old @friendships.all + [pair] } else { old @friendships.all }
+
+  @yet_to_call.retain(person => person != scene.caller)
+
+  // Someone who misses a friend finds out the new number, so no swap parts them for good.
+  if scene.errand is :chat(friend) and scene.is_astray() { @jot_down(scene.caller, friend) }
+
+  if scene.stage is not :talking(_, _) { return none }
+  answerer = try scene.answerer.as_person()
+
+  // The credit and the numbers come first, so that no friendship is ever without them.
+  pair = try @friendships.possible(scene.caller, answerer)
+  @credits[pair] = scene.crossed_by else panic("only a swap sends a call to someone new")
+  @jot_down(pair.needer, pair.helper)
+  @jot_down(pair.helper, pair.needer)
+  @friendships.meet(scene.caller, answerer)
+}
+
+// The call has got through, and the next step is its last remark. Returns the people at its ends.
+spec fn last_words_between(call: Call, homes: Homes) -> (Person, Person)? {
+  :talking(callee, remark) = call.stage else return none
+  :person(caller) = homes.subscriber_on(call.caller) else return none
+  :person(answerer) = homes.subscriber_on(callee) else return none
+  if remark + 1 == exchange.last_remark { (caller, answerer) } else { none }
+}
+
+spec fn is_made_by(pair: Friendship, call: Call, homes: Homes) -> Bool {
+  ends = last_words_between(call, homes)
+  ends == (pair.needer, pair.helper) or ends == (pair.helper, pair.needer)
+}
+
+spec fn has_met_needs(call: Call, homes: Homes, friendships: Friendships) -> Bool {
+  (caller, answerer) = last_words_between(call, homes) else return true
+  are_needs_met(caller, answerer, friendships)
+}
+
+spec fn are_needs_met(caller: Person, answerer: Person, friendships: Friendships) -> Bool {
+  (answerer.offers != caller.needs or friendships.all.any(pair => pair.needer == caller))
+    and (caller.offers != answerer.needs or friendships.all.any(pair => pair.needer == answerer))
+}
+
+// The event shows the call one step later, going where its own copy of the wiring leads.
+spec fn moves_on(event: Event, call: Call, homes: Homes) -> Bool {
+  event is :call(scene)
+    and homes.subscriber_on(call.caller) == :person(scene.caller)
+    and scene.number == call.number
+    and scene.answerer == homes.subscriber_on(call.wiring.route(call.number))
+    and exchange.follows(scene.stage, call.stage)
+}
+
+// A call that's shown, and isn't over, is still in the exchange at just that stage.
+spec fn is_up_to_date(event: Event, calls: [Call], homes: Homes) -> Bool {
+  :call(scene) = event else return true
+  scene.stage.is_last() or any call in calls {
+    homes.subscriber_on(call.caller) == :person(scene.caller)
+      and call.stage == scene.stage
+      and homes.subscriber_on(call.wiring.route(call.number)) == scene.answerer
+  }
+}
