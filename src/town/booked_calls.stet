@@ -1,9 +1,24 @@
-// The calls that are booked at dawn and dialed at midnight, and how others are kept out of their
-// way.
+// The calls that are booked at dawn and dialed at midnight, and the lines that they need free.
 part of town
 
 pub fn Town.waiting_bookings(self) -> [Booking] {
   if @hour is :after_midnight { [] } else { @bookings }
+}
+
+// Replaces last night's bookings with tonight's. A finished town has none.
+fn Town.take_bookings(edit self) {
+  proved require @hour is :evening
+
+  pairs: List<Friendship> = if @is_happy() {
+    []
+  } else {
+    bookings.draw(@friendships.all, edit @rng)
+  }
+
+  @bookings = pairs.map(pair => @booking_for(pair))
+
+  // The wiring as it stands is the one that keeps them all.
+  prove keeps_all(@exchange.wiring, @bookings, @homes)
 }
 
 fn Town.booking_for(self, pair: Friendship) -> Booking {
@@ -22,36 +37,33 @@ spec fn keeps_all(layout: Wiring, booked: [Booking], homes: Homes) -> Bool {
 
 // Judges every booking by the wiring as it stands, and dials them all.
 fn Town.strike_midnight(edit self) -> List<Event> {
-  proved require @hour is :after_midnight
-  proved require every call in @exchange.calls { clears_in_time(call, 0, @bookings, @homes) }
+  proved require @hour is :after_midnight and @is_clear_after(0)
 
-  claim (old @exchange.calls).is_prefix_of(@exchange.calls)
-  claim @friendships == old @friendships and @bookings == old @bookings
+  claim only_begins_calls(old self, self, result) and @bookings == old @bookings
   claim @hour is :after_midnight and result.count(event => event is :midnight(_)) == 1
+  claim not result.has(:morning(@night))
   claim @complaints == (old @complaints).saturating_add((old self).count_broken())
-  claim every event in result { is_up_to_date(event, @exchange.calls, @homes) }
-  claim every event in result {
-    event is :midnight(_) or (event is :call(scene) and scene.stage is :lifted)
-  }
-
-  claim every booking in old @bookings {
-    any event in result { dials(event, booking, (old self).reached_by(booking.number)) }
-  }
+  claim dials_every_booking(old self, result)
 
   outcomes = @bookings.map(booking => Outcome { booking, is_kept: @keeps(booking) })
   @complaints = @complaints.saturating_add(outcomes.count(outcome => not outcome.is_kept))
+  news: List<Event> = [:midnight(outcomes)]
+  news + @dial_bookings()
+}
 
-  var events: List<Event> = [:midnight(outcomes)]
+fn Town.dial_bookings(edit self) -> List<Event> {
+  proved require @hour is :after_midnight and @is_clear_after(0)
+
+  claim only_begins_calls(old self, self, result) and every event in result { event is :call(_) }
+  claim dials_every_booking(old self, result)
+
+  var events = List<Event>()
   for at, booking in copy @bookings {
     invariant @homes == old @homes and @exchange.wiring == old @exchange.wiring
     invariant @friendships == old @friendships and @bookings == old @bookings
-    invariant @hour is :after_midnight and events.count(event => event is :midnight(_)) == 1
-    invariant @complaints == (old @complaints).saturating_add((old self).count_broken())
+    invariant @hour is :after_midnight
     invariant every event in events { is_up_to_date(event, @exchange.calls, @homes) }
-    invariant every event in events {
-      event is :midnight(_) or (event is :call(scene) and scene.stage is :lifted)
-    }
-
+    invariant every event in events { event is :call(scene) and scene.stage is :lifted }
     invariant every done in @bookings[..at] {
       any event in events { dials(event, done, (old self).reached_by(done.number)) }
     }
@@ -77,25 +89,6 @@ fn Town.keeps(self, booking: Booking) -> Bool {
   @reached_by(booking.number) == :person(booking.friend)
 }
 
-// The event shows the booked call being dialed, on its way to this subscriber.
-spec fn dials(event: Event, booking: Booking, answerer: Subscriber) -> Bool {
-  event is :call(scene)
-    and scene.stage is :lifted
-    and scene.caller == booking.caller
-    and scene.number == booking.number
-    and scene.answerer == answerer
-}
-
-spec fn finds_friend_busy(event: Event, booked: [Booking]) -> Bool {
-  event is :call(scene)
-    and scene.stage is :busy(_)
-    and any booking in booked { scene.answerer == :person(booking.friend) }
-}
-
-spec fn Town.count_broken(self) -> Int {
-  @bookings.count(booking => @reached_by(booking.number) != :person(booking.friend))
-}
-
 // ## Keeping the lines free
 
 // The call may still need a booked caller's line at midnight, or a booked friend's when it's rung.
@@ -110,6 +103,11 @@ fn Town.is_in_the_way(self, call: Call, steps_to_midnight: Countdown) -> Bool {
     ((from == caller or to == caller) and overrun > 0)
       or ((from == friend or to == friend) and overrun >= exchange.steps_to_dial)
   })
+}
+
+// Midnight could come after this many steps, and no call would be in the way.
+spec fn Town.is_clear_after(self, steps: Int) -> Bool {
+  every call in @exchange.calls { clears_in_time(call, steps, @bookings, @homes) }
 }
 
 // The call is over after this many steps if it's to or from a booked caller, and two steps later if
@@ -140,4 +138,57 @@ spec fn leave_friends_free(calls: [Call], booked: [Booking], homes: Homes) -> Bo
 spec fn Town.is_booked(self, line: Line) -> Bool {
   @homes.subscriber_on(line) is :person(person)
     and any booking in @bookings { person == booking.caller or person == booking.friend }
+}
+
+// ## What a step does to the bookings
+
+// Bookings change only at dawn, when their numbers reach the friends, or when they lapse.
+spec fn books_only_at_dawn(before: Town, after: Town, events: [Event]) -> Bool {
+  if events.has(:morning(before.night)) {
+    keeps_all(after.exchange.wiring, after.bookings, after.homes)
+  } else {
+    after.bookings == before.bookings or (after.is_happy() and after.bookings.is_empty())
+  }
+}
+
+// At midnight, each booked call is dialed, and goes where its number then leads. Each that doesn't
+// lead to its friend is one complaint, and nothing else ever is.
+spec fn settles_bookings_at_midnight(before: Town, after: Town, events: [Event]) -> Bool {
+  if not strikes_midnight(before, after) { return after.complaints == before.complaints }
+  after.complaints == before.complaints.saturating_add(before.count_broken())
+    and dials_every_booking(before, events)
+}
+
+spec fn dials_every_booking(before: Town, events: [Event]) -> Bool {
+  every booking in before.bookings {
+    any event in events { dials(event, booking, before.reached_by(booking.number)) }
+  }
+}
+
+// After midnight, no call to a booked friend gets the busy tone, and the morning waits for every
+// call to end.
+spec fn lets_booked_calls_finish(before: Town, after: Town, events: [Event]) -> Bool {
+  if before.hour is not :after_midnight { return true }
+  (every event in events { not finds_friend_busy(event, before.bookings) })
+    and (after.hour is :after_midnight
+      or every call in after.exchange.calls { call.stage is :lifted })
+}
+
+// The event shows the booked call being dialed, on its way to this subscriber.
+spec fn dials(event: Event, booking: Booking, answerer: Subscriber) -> Bool {
+  event is :call(scene)
+    and scene.stage is :lifted
+    and scene.caller == booking.caller
+    and scene.number == booking.number
+    and scene.answerer == answerer
+}
+
+spec fn finds_friend_busy(event: Event, booked: [Booking]) -> Bool {
+  event is :call(scene)
+    and scene.stage is :busy(_)
+    and any booking in booked { scene.answerer == :person(booking.friend) }
+}
+
+spec fn Town.count_broken(self) -> Int {
+  @bookings.count(booking => @reached_by(booking.number) != :person(booking.friend))
 }

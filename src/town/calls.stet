@@ -177,41 +177,21 @@ fn Town.dial(edit self, caller: Person, errand: Errand, jotting: Jotting) -> Sce
 // ## Talking and hanging up
 
 // Moves every call on by a step, and makes the friendships that come of those that end.
-// Any hush counts down at the same moment, since an early midnight is timed by these calls.
 fn Town.move_calls(edit self) -> List<Event> {
-  claim every event in result { is_up_to_date(event, @exchange.calls, @homes) }
-  claim every call in old @exchange.calls {
-    any event in result { moves_on(event, call, @homes) }
-  }
+  claim shows_every_call_moving_on(old self, self, result)
+  claim makes_just_the_due_friendships(old self, self, result)
 
-  claim every pair in @friendships.all {
-    (old @friendships.all).has(pair)
-      or any call in old @exchange.calls { is_made_by(pair, call, @homes) }
-  }
-
-  claim every call in old @exchange.calls { has_met_needs(call, @homes, @friendships) }
-
-  claim (old @friendships.all).is_prefix_of(@friendships.all)
-
-  claim every pair: Friendship {
-    result.has(:friendship(pair))
-      == (@friendships.all.has(pair) and not (old @friendships.all).has(pair))
-  }
-
-  claim @hour == (old @hour).a_step_later() and @bookings == old @bookings
+  // The rest is left to the clock.
+  claim @hour == old @hour and @bookings == old @bookings
   claim @complaints == old @complaints and @night == old @night
   claim every event in result { event is not :morning(_) | :midnight(_) }
-  claim if old @hour is :hush(1) {
-    every call in @exchange.calls { clears_in_time(call, 0, @bookings, @homes) }
-  }
-
+  claim if @hour is :hush(steps_left) { @is_clear_after(steps_left - 1) }
   claim if old @hour is :after_midnight {
     every event in result { not finds_friend_busy(event, @bookings) }
   }
 
   var events = List<Event>()
   calls = @exchange.step()
-  @hour = @hour.a_step_later()
   for at, call in calls {
     invariant @homes == old @homes and @exchange.wiring == old @exchange.wiring
     invariant every done in 0..at {
@@ -281,6 +261,67 @@ fn Town.hang_up(edit self, scene: Scene) -> Friendship? {
   @friendships.meet(scene.caller, answerer)
 }
 
+// ## What a step does to calls and friendships
+
+spec fn shows_every_call_moving_on(before: Town, after: Town, events: [Event]) -> Bool {
+  (every event in events { is_up_to_date(event, after.exchange.calls, after.homes) })
+    and every call in before.exchange.calls {
+      any event in events { moves_on(event, call, after.homes) }
+    }
+}
+
+// The event shows the call one step later, going where its own copy of the wiring leads.
+spec fn moves_on(event: Event, call: Call, homes: Homes) -> Bool {
+  event is :call(scene)
+    and homes.subscriber_on(call.caller) == :person(scene.caller)
+    and scene.number == call.number
+    and scene.answerer == homes.subscriber_on(call.wiring.route(call.number))
+    and exchange.follows(scene.stage, call.stage)
+}
+
+// A call that's shown, and isn't over, is still in the exchange at just that stage.
+spec fn is_up_to_date(event: Event, calls: [Call], homes: Homes) -> Bool {
+  :call(scene) = event else return true
+  scene.stage.is_last() or any call in calls {
+    homes.subscriber_on(call.caller) == :person(scene.caller)
+      and call.stage == scene.stage
+      and homes.subscriber_on(call.wiring.route(call.number)) == scene.answerer
+  }
+}
+
+// Calls may have been dialed, but none has moved on or made a friendship.
+spec fn only_begins_calls(before: Town, after: Town, events: [Event]) -> Bool {
+  after.friendships == before.friendships
+    and before.exchange.calls.is_prefix_of(after.exchange.calls)
+    and every event in events {
+      is_up_to_date(event, after.exchange.calls, after.homes)
+        and event is not :friendship(_)
+        and (if event is :call(scene) { scene.stage is :lifted })
+    }
+}
+
+spec fn makes_just_the_due_friendships(before: Town, after: Town, events: [Event]) -> Bool {
+  // New friends are the two ends of a conversation that has just finished.
+  have_talked = every pair in after.friendships.all {
+    before.friendships.all.has(pair)
+      or any call in before.exchange.calls { is_made_by(pair, call, after.homes) }
+  }
+
+  // Whenever a conversation finishes, a need that one end can meet for the other is met.
+  none_is_missed = every call in before.exchange.calls {
+    has_met_needs(call, after.homes, after.friendships)
+  }
+
+  // Friendships never end, and just the new ones are announced.
+  none_ends = before.friendships.all.is_prefix_of(after.friendships.all)
+  are_announced = every pair: Friendship {
+    events.has(:friendship(pair))
+      == (after.friendships.all.has(pair) and not before.friendships.all.has(pair))
+  }
+
+  have_talked and none_is_missed and none_ends and are_announced
+}
+
 // The call has got through, and the next step is its last remark. Returns the people at its ends.
 spec fn last_words_between(call: Call, homes: Homes) -> (Person, Person)? {
   :talking(callee, remark) = call.stage else return none
@@ -302,23 +343,4 @@ spec fn has_met_needs(call: Call, homes: Homes, friendships: Friendships) -> Boo
 spec fn are_needs_met(caller: Person, answerer: Person, friendships: Friendships) -> Bool {
   (answerer.offers != caller.needs or friendships.all.any(pair => pair.needer == caller))
     and (caller.offers != answerer.needs or friendships.all.any(pair => pair.needer == answerer))
-}
-
-// The event shows the call one step later, going where its own copy of the wiring leads.
-spec fn moves_on(event: Event, call: Call, homes: Homes) -> Bool {
-  event is :call(scene)
-    and homes.subscriber_on(call.caller) == :person(scene.caller)
-    and scene.number == call.number
-    and scene.answerer == homes.subscriber_on(call.wiring.route(call.number))
-    and exchange.follows(scene.stage, call.stage)
-}
-
-// A call that's shown, and isn't over, is still in the exchange at just that stage.
-spec fn is_up_to_date(event: Event, calls: [Call], homes: Homes) -> Bool {
-  :call(scene) = event else return true
-  scene.stage.is_last() or any call in calls {
-    homes.subscriber_on(call.caller) == :person(scene.caller)
-      and call.stage == scene.stage
-      and homes.subscriber_on(call.wiring.route(call.number)) == scene.answerer
-  }
 }

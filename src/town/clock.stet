@@ -8,163 +8,95 @@ pub const hush_steps = 20
 pub type Hour = evening | hush(steps_left: Countdown) | after_midnight
 pub type Countdown = Int where 1 <= it <= hush_steps
 
-fn Hour.a_step_later(self) -> Hour {
-  :hush(steps_left) = self else return self
-  if steps_left == 1 { :after_midnight } else { :hush(steps_left - 1) }
-}
-
+// Takes one step: the calls move on, and then the night does. Returns what has happened, in order.
 pub fn Town.tick(edit self) -> List<Event> {
-  claim every event in result { is_up_to_date(event, @exchange.calls, @homes) }
-  claim every call in old @exchange.calls {
-    any event in result { moves_on(event, call, @homes) }
-  }
-
-  // New friends are the two ends of a conversation that has just finished.
-  claim every pair in @friendships.all {
-    (old @friendships.all).has(pair)
-      or any call in old @exchange.calls { is_made_by(pair, call, @homes) }
-  }
-
-  // Whenever a conversation finishes, a need that one end can meet for the other is met.
-  claim every call in old @exchange.calls { has_met_needs(call, @homes, @friendships) }
-
-  // Friendships never end.
-  claim (old @friendships.all).is_prefix_of(@friendships.all)
-
-  // Just the new ones are announced.
-  claim every pair: Friendship {
-    result.has(:friendship(pair))
-      == (@friendships.all.has(pair) and not (old @friendships.all).has(pair))
-  }
-
-  // The hush counts down to midnight, unless the town is finished first.
-  claim if old @hour is :hush(steps_left) and not @is_happy() {
-    if steps_left == 1 {
-      @hour is :after_midnight
-    } else {
-      @hour is :hush(next) and next == steps_left - 1
-    }
-  }
-
-  // Midnight is announced once, as the hush runs out, and there's no other hush before the morning.
-  claim result.count(event => event is :midnight(_))
-    == if old @hour is :hush(1) and not @is_happy() { 1 } else { 0 }
-
-  claim if old @hour is :after_midnight {
-    @hour is :after_midnight or result.has(:morning(old @night))
-  }
-
-  // At midnight, each booked call is dialed, and goes where its number then leads.
-  claim if old @hour is :hush(1) and not @is_happy() {
-    every booking in old @bookings {
-      any event in result { dials(event, booking, (old self).reached_by(booking.number)) }
-    }
-  }
-
-  // Each that doesn't lead to its friend is one complaint, and nothing else ever is.
-  claim @complaints
-    == if old @hour is :hush(1) and not @is_happy() {
-      (old @complaints).saturating_add((old self).count_broken())
-    } else {
-      old @complaints
-    }
-
-  // No call to a booked friend then gets the busy tone, and the morning waits for them all to end.
-  claim if old @hour is :after_midnight {
-    every event in result { not finds_friend_busy(event, old @bookings) }
-  }
-
-  claim if old @hour is :after_midnight and @hour is not :after_midnight {
-    every call in @exchange.calls { call.stage is :lifted }
-  }
-
-  // Bookings change only at dawn, when their numbers reach the friends, or when they lapse.
-  claim if result.has(:morning(old @night)) {
-    keeps_all(@exchange.wiring, @bookings, @homes)
-  } else {
-    @bookings == old @bookings or (@is_happy() and @bookings.is_empty())
-  }
-
+  claim shows_every_call_moving_on(old self, self, result)
+  claim makes_just_the_due_friendships(old self, self, result)
+  claim counts_down_to_one_midnight(old self, self, result)
+  claim settles_bookings_at_midnight(old self, self, result)
+  claim lets_booked_calls_finish(old self, self, result)
+  claim books_only_at_dawn(old self, self, result)
   claim if @is_happy() { @waiting_bookings().is_empty() and @hour is not :hush(_) }
 
-  hour_before = @hour
   events = @move_calls()
-
-  // Once the last trouble is mended, waiting bookings lapse and any hush ends.
-  if @is_happy() and hour_before is not :after_midnight {
-    @hour = :evening
-    @bookings.clear()
-  } else if hour_before is :hush(1) {
-    return events + @strike_midnight()
-  }
-
   events + @keep_time()
 }
 
-// Counts down to whatever comes next: an ordinary call, the hush or the morning.
+// Moves the night on by a step, after the calls have moved.
 fn Town.keep_time(edit self) -> List<Event> {
-  claim @friendships == old @friendships and (old @exchange.calls).is_prefix_of(@exchange.calls)
-  claim every event in result { is_up_to_date(event, @exchange.calls, @homes) }
-  claim every event in result {
-    event is not :friendship(_) | :midnight(_)
-      and (if event is :call(scene) { scene.stage is :lifted })
+  proved require if @hour is :hush(steps_left) { @is_clear_after(steps_left - 1) }
+
+  claim only_begins_calls(old self, self, result)
+  claim counts_down_to_one_midnight(old self, self, result)
+  claim settles_bookings_at_midnight(old self, self, result)
+  claim lets_booked_calls_finish(old self, self, result)
+  claim books_only_at_dawn(old self, self, result)
+  claim if @is_happy() { @waiting_bookings().is_empty() and @hour is not :hush(_) }
+
+  // Once the last trouble is mended, waiting bookings lapse and any hush ends.
+  if @is_happy() and @hour is not :after_midnight {
+    @hour = :evening
+    @bookings.clear()
   }
 
-  claim if result.has(:morning(old @night)) {
-    keeps_all(@exchange.wiring, @bookings, @homes)
-  } else {
-    @bookings == old @bookings
-  }
-
-  var events = List<Event>()
   match @hour {
-    :evening => {
-      if @ticks_to_next_call > 0 {
-        @ticks_to_next_call -= 1
-        return []
-      }
-
-      if @yet_to_call.is_empty() {
-        if not @bookings.is_empty() {
-          @hour = :hush(hush_steps)
-          return [:hush]
-        }
-
-        events.push(@dawn())
-      }
+    :evening => @pass_evening()
+    :hush(1) => {
+      @hour = :after_midnight
+      @strike_midnight()
     }
-    :hush(_) => return []
-    :after_midnight => {
-      if not @exchange.calls.is_empty() { return [] }
-      events.push(@dawn())
+    :hush(steps_left) => {
+      @hour = :hush(steps_left - 1)
+      []
     }
+    :after_midnight => if @exchange.calls.is_empty() { @dawn() } else { [] }
   }
-
-  if @yet_to_call.first_where(person => @call_with(:person(person)) is none) is some(caller) {
-    events.push(:call(@start_call(caller)))
-    @ticks_to_next_call = ticks_between_calls - 1
-  }
-
-  events
 }
 
-// Begins the next night, and returns the news that this one is over.
-fn Town.dawn(edit self) -> Event {
-  morning = Event.morning(@night)
+// Someone dials every few steps. Once everyone has finished a call, the hush falls instead, or the
+// dawn comes if nothing is booked.
+fn Town.pass_evening(edit self) -> List<Event> {
+  proved require @hour is :evening
+
+  claim only_begins_calls(old self, self, result) and books_only_at_dawn(old self, self, result)
+  claim every event in result { event is not :midnight(_) }
+
+  if @ticks_to_next_call > 0 {
+    @ticks_to_next_call -= 1
+    return []
+  }
+
+  if not @yet_to_call.is_empty() { return @start_next_call() }
+  if @bookings.is_empty() { return @dawn() }
+  @hour = :hush(hush_steps)
+  [:hush]
+}
+
+// If everyone who has yet to call is on the telephone, the next step tries again.
+fn Town.start_next_call(edit self) -> List<Event> {
+  proved require @hour is :evening
+
+  claim only_begins_calls(old self, self, result) and every event in result { event is :call(_) }
+
+  caller = @yet_to_call.first_where(person => @call_with(:person(person)) is none) else return []
+  @ticks_to_next_call = ticks_between_calls - 1
+  [:call(@start_call(caller))]
+}
+
+// Announces that this night is over, and begins the next.
+fn Town.dawn(edit self) -> List<Event> {
+  claim only_begins_calls(old self, self, result) and books_only_at_dawn(old self, self, result)
+  claim result.has(:morning(old @night)) and every event in result { event is not :midnight(_) }
+  claim if (old @exchange.calls).is_empty() {
+    every call in @exchange.calls { call.stage is :lifted }
+  }
+
+  morning: List<Event> = [:morning(@night)]
   @night = @night.saturating_add(1)
   @hour = :evening
   @yet_to_call = everyone_shuffled(edit @rng)
-  pairs: List<Friendship> = if @is_happy() {
-    []
-  } else {
-    bookings.draw(@friendships.all, edit @rng)
-  }
-
-  @bookings = pairs.map(pair => @booking_for(pair))
-
-  // The wiring as it stands is the one that keeps them all.
-  prove keeps_all(@exchange.wiring, @bookings, @homes)
-  morning
+  @take_bookings()
+  morning + @start_next_call()
 }
 
 fn everyone_shuffled(edit rng: random.Rng) -> List<Person> {
@@ -203,4 +135,31 @@ pub fn Town.cut_hush_short(edit self) {
       return
     }
   }
+}
+
+// ## What a step does to the clock
+
+// Midnight strikes in the step that the hush runs out, unless that step finishes the town.
+spec fn strikes_midnight(before: Town, after: Town) -> Bool {
+  before.hour is :hush(1) and not after.is_happy()
+}
+
+spec fn counts_down_to_one_midnight(before: Town, after: Town, events: [Event]) -> Bool {
+  // The hush counts down to midnight, unless the town is finished first.
+  counts_down = if before.hour is :hush(steps_left) and not after.is_happy() {
+    if steps_left == 1 {
+      after.hour is :after_midnight
+    } else {
+      after.hour is :hush(next) and next == steps_left - 1
+    }
+  }
+
+  // Midnight is announced once, and there's no other hush before the morning.
+  is_announced_once = events.count(event => event is :midnight(_))
+    == if strikes_midnight(before, after) { 1 } else { 0 }
+  waits_for_morning = if before.hour is :after_midnight {
+    after.hour is :after_midnight or events.has(:morning(before.night))
+  }
+
+  counts_down and is_announced_once and waits_for_morning
 }
