@@ -27,7 +27,7 @@ pub fn scene(
     answerer,
     has_answerer_helped: false,
     friendship,
-    crossed_by: none,
+    credit_when_dialed: none,
   }
 }
 

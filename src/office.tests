@@ -685,7 +685,7 @@ test "a swap still counts after ready, and can undo the one before it" {
   for line in ["swap 1 2", "ready"] { _ = office.type_in(line) }
   _ = office.bob_types("swap 2 1")
   expect office.pass(1) == "Operator Bob crosses 2 and 1.\n{kept_news}"
-  expect office.town.plug_in(:person(:bram))?.crossed_by == "Ann"
+  expect office.town.plug_in(:person(:bram))?.credit_when_dialed == "Ann"
 }
 
 test "a second ready isn't announced, and there's one midnight, one booked call and one paper" {

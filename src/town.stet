@@ -6,6 +6,7 @@ part town/numbers, town/calls, town/clock, town/booked_calls
 import random
 import ./bookings { Booking, Outcome }
 import ./cast { Person, Subscriber }
+import ./credit { Credits, Jotting }
 import ./exchange { Call, Exchange, Stage }
 import ./friendships { Friendship, Friendships }
 import ./homes { Homes }
@@ -33,35 +34,22 @@ pub type Town {
   ticks_to_next_call: Size = 0,
   tickets: Map<Person, Ticket> = Map(),                    // of each person's latest call
   jotted_numbers: Map<(Person, Person), Jotting> = Map(),  // what one friend has down for another
-  number_credits: Map<Number, Text> = Map(),
-  previous_swap: PastSwap? = none,
-  credits: Map<Friendship, Text> = Map(),
+  credits: Credits = Credits(),
 }
   claim every call in @exchange.calls { has_ticket(call, @homes, @tickets, @friendships) }
   // Friends have a number for each other, and somebody has the credit.
   claim every pair in @friendships.all {
     @jotted_numbers.has((pair.needer, pair.helper))
       and @jotted_numbers.has((pair.helper, pair.needer))
-      and @credits.has(pair)
+      and @credits.by_friendship.has(pair)
   }
 
-  // A number that nobody has the credit for goes where it always did,
-  claim every number: Number {
-    @number_credits.has(number) or @exchange.wiring.route(number) == Wiring.straight().route(number)
-  }
+  // Somebody has the credit for each number that has moved.
+  claim @credits.accounts_for(@exchange.wiring)
 
-  // and that would still be so if the previous swap were undone.
-  claim if @previous_swap is some(previous) {
-    every number: Number {
-      previous.credits_before.has(number)
-        or @exchange.wiring.route(wiring.counterpart(number, previous.swap))
-          == Wiring.straight().route(number)
-    }
-  }
-
-  // If such a number was taken down for a friend, it's the one that they began with.
+  // If a number was taken down for a friend with no credit, it's the one that they began with.
   claim every (_, friend), jotting in @jotted_numbers {
-    jotting.crossed_by is not none
+    jotting.credit_when_jotted is not none
       or @homes.subscriber_on(Wiring.straight().route(jotting.number)) == :person(friend)
   }
 

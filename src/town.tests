@@ -217,7 +217,7 @@ test "a new town has no swap to undo" {
   first.swap(swap, "Ann")
   var second = first.successor()
   second.swap(swap, "Bob")
-  expect second.number_credits.values() == List.filled(18, Text("Bob"))
+  expect second.credits.by_number.values() == List.filled(18, Text("Bob"))
 }
 
 // Bram takes down 132 for Odile during Bob's swap. Cy undoes it, so 132 reaches Ida, who needs him.
@@ -229,7 +229,7 @@ fn town_with_undone_number() -> Town {
   expect town.finish_call(:bram).is_astray()
 
   town.swap(Swap { at: :main, one: 1, other: 2 }, "Cy")
-  expect town.exchange.wiring == Wiring.straight() and town.number_credits.is_empty()
+  expect town.exchange.wiring == Wiring.straight() and town.credits.by_number.is_empty()
   town
 }
 
@@ -266,7 +266,7 @@ test "a booked number that has lost its credit goes by the credit that it had at
   town.swap(Swap { at: :main, one: 1, other: 2 }, "Bob")
   town.tick_until(event => event is :hush)
   town.swap(Swap { at: :main, one: 1, other: 2 }, "Cy")
-  expect town.number_credits.is_empty() and town.friendships.helper_of(:ida) is none
+  expect town.credits.by_number.is_empty() and town.friendships.helper_of(:ida) is none
 
   town.tick_until(event => event is :morning(_))
   expect town.credit_for(Friendship { needer: :ida, helper: :bram }) == "Bob"
@@ -446,7 +446,7 @@ fn Model.hear(edit self, scene: Scene) {
   if not @calls.has(scene.caller) { @dial(scene) }
   call = copy @calls[scene.caller]
   expect scene.answerer == call.answerer
-  expect scene.crossed_by == call.crossed_by
+  expect scene.credit_when_dialed == call.crossed_by
   if @is_after_midnight() and scene.stage is :busy(_) {
     expect @booked.all((_, booking) => call.answerer != :person(booking.friend))
   }

@@ -23,7 +23,7 @@ fn Town.take_bookings(edit self) {
 
 fn Town.booking_for(self, pair: Friendship) -> Booking {
   number = @number_of(pair.helper)
-  crossed_by: Text? = @number_credits.get(number)
+  crossed_by: Text? = @credits.for_number(number)
   Booking { caller: pair.needer, friend: pair.helper, number, crossed_by }
 }
 
@@ -78,7 +78,7 @@ fn Town.dial_bookings(edit self) -> List<Event> {
       }
     }
 
-    jotting = Jotting { number: booking.number, crossed_by: booking.crossed_by }
+    jotting = Jotting { number: booking.number, credit_when_jotted: booking.crossed_by }
     events.push(:call(@dial(booking.caller, :chat(booking.friend), jotting)))
   }
 

@@ -5,7 +5,7 @@ part of town
 pub type Errand = trouble | chat(friend: Person)
 
 // The parts of a call that the exchange doesn't know.
-data Ticket { errand: Errand, crossed_by: Text? }
+data Ticket { errand: Errand, credit_when_dialed: Text? }
 
 // A call at one moment, in terms of the people on it.
 pub data Scene {
@@ -17,7 +17,7 @@ pub data Scene {
   answerer: Subscriber,       // who lives there
   has_answerer_helped: Bool,  // anyone, before this call
   friendship: Friendship?,    // what comes of it, if they talk
-  crossed_by: Text?,          // the operator to credit, which is fixed when it's dialed
+  credit_when_dialed: Text?,  // the operator to credit for that friendship
 }
 
 pub fn Scene.intended(self) -> Subscriber {
@@ -39,7 +39,7 @@ fn Town.scene_of(self, call: Call) -> Scene {
   Scene {
     caller,
     errand: ticket.errand,
-    crossed_by: ticket.crossed_by,
+    credit_when_dialed: ticket.credit_when_dialed,
     number: call.number,
     stage: call.stage,
     line,
@@ -63,7 +63,7 @@ spec fn has_ticket(
   :person(caller) = homes.subscriber_on(call.caller) else return false
   ticket = tickets.get(caller) else return false
   :person(answerer) = homes.subscriber_on(call.wiring.route(call.number)) else return true
-  ticket.crossed_by is not none or friendships.possible(caller, answerer) is none
+  ticket.credit_when_dialed is not none or friendships.possible(caller, answerer) is none
 }
 
 // ## Dialing
@@ -107,7 +107,7 @@ fn Town.start_call(edit self, caller: Person) -> Scene {
 
   errand = @choose_errand(caller)
   jotting = match errand {
-    :trouble => Jotting { number: @usual_number(caller), crossed_by: none }
+    :trouble => Jotting { number: @usual_number(caller), credit_when_jotted: none }
     :chat(friend) => @jotted_numbers.get((caller, friend)) else panic("friends trade numbers")
   }
 
@@ -140,7 +140,7 @@ fn Town.dial(edit self, caller: Person, errand: Errand, jotting: Jotting) -> Sce
   }
 
   proved require if errand is :chat(friend) { @friendships.are_friends(caller, friend) }
-  proved require if jotting.crossed_by is none {
+  proved require if jotting.credit_when_jotted is none {
     @homes.subscriber_on(Wiring.straight().route(jotting.number)) == match errand {
       :trouble => cast.usually_rings(caller)
       :chat(friend) => :person(friend)
@@ -150,19 +150,17 @@ fn Town.dial(edit self, caller: Person, errand: Errand, jotting: Jotting) -> Sce
   claim result.caller == caller and result.number == jotting.number and result.stage is :lifted
   claim result.answerer == (old self).reached_by(jotting.number)
 
-  // A number that was taken down before its swap was undone goes astray, though it may now have no
-  // credit of its own.
   number = jotting.number
-  crossed_by: Text? = @number_credits.get(number) else jotting.crossed_by
+  credit_when_dialed: Text? = @credits.for_jotting(jotting)
 
-  prove if crossed_by is none {
+  prove if credit_when_dialed is none {
     @reached_by(number) == match errand {
       :trouble => cast.usually_rings(caller)
       :chat(friend) => :person(friend)
     }
   }
 
-  prove if crossed_by is none and @reached_by(number) is :person(answerer) {
+  prove if credit_when_dialed is none and @reached_by(number) is :person(answerer) {
     @friendships.possible(caller, answerer) is none
   }
 
@@ -170,7 +168,7 @@ fn Town.dial(edit self, caller: Person, errand: Errand, jotting: Jotting) -> Sce
 
   call =
     @exchange.dial(@homes.line_of(:person(caller)), number) else panic("the caller's line is free")
-  @tickets[caller] = Ticket { errand, crossed_by }
+  @tickets[caller] = Ticket { errand, credit_when_dialed }
   @scene_of(call)
 }
 
@@ -227,7 +225,7 @@ fn Town.move_calls(edit self) -> List<Event> {
 
 // Returns the friendship that the call has made.
 fn Town.hang_up(edit self, scene: Scene) -> Friendship? {
-  proved require if scene.answerer is :person(answerer) and scene.crossed_by is none {
+  proved require if scene.answerer is :person(answerer) and scene.credit_when_dialed is none {
     @friendships.possible(scene.caller, answerer) is none
   }
 
@@ -255,7 +253,8 @@ fn Town.hang_up(edit self, scene: Scene) -> Friendship? {
 
   // The credit and the numbers come first, so that no friendship is ever without them.
   pair = try @friendships.possible(scene.caller, answerer)
-  @credits[pair] = scene.crossed_by else panic("only a swap sends a call to someone new")
+  operator = scene.credit_when_dialed else panic("only a swap sends a call to someone new")
+  @credits.award(pair, operator)
   @jot_down(pair.needer, pair.helper)
   @jot_down(pair.helper, pair.needer)
   @friendships.meet(scene.caller, answerer)

@@ -1,12 +1,6 @@
 // Whom each number reaches, the numbers that people dial, and the swaps that move them.
 part of town
 
-// A number that someone has taken down, and the operator who had the credit for it then.
-data Jotting { number: Number, crossed_by: Text? }
-
-// The credits are frozen because every change to the shared state copies the town.
-data PastSwap { swap: Swap, credits_before: Frozen<Map<Number, Text>> }
-
 pub fn Town.reached_by(self, number: Number) -> Subscriber {
   @homes.subscriber_on(@exchange.wiring.route(number))
 }
@@ -23,7 +17,7 @@ pub fn Town.number_of(self, person: Person) -> Number {
 
 fn Town.jot_down(edit self, person: Person, friend: Person) {
   number = @number_of(friend)
-  @jotted_numbers[(person, friend)] = Jotting { number, crossed_by: @number_credits.get(number) }
+  @jotted_numbers[(person, friend)] = @credits.jot_down(number)
 }
 
 pub fn Town.swap(edit self, swap: Swap, operator: Str) {
@@ -35,31 +29,13 @@ pub fn Town.swap(edit self, swap: Swap, operator: Str) {
   claim @exchange.calls == old @exchange.calls
 
   // A call, a friendship and a number that's been taken down all keep their credit.
-  claim @tickets == old @tickets and @credits == old @credits
+  claim @tickets == old @tickets and @credits.by_friendship == old @credits.by_friendship
   claim @jotted_numbers == old @jotted_numbers
 
   before = copy @exchange.wiring
   @exchange.swap(swap)
+  @credits.note_swap(swap, operator, before, @exchange.wiring)
   @swaps_made = @swaps_made.saturating_add(1)
-
-  // An undoing is remembered like any other swap, so that it can be undone in turn.
-  latest = PastSwap { swap, credits_before: Frozen.of(@number_credits) }
-  if replace(edit @previous_swap, latest) is some(previous) and swap.undoes(previous.swap) {
-    @number_credits = previous.credits_before
-    return
-  }
-
-  for at, number in wiring.all_numbers {
-    invariant every moved, _ in old @number_credits { @number_credits.has(moved) }
-    invariant every done in wiring.all_numbers[..at] {
-      @number_credits.has(done) or @exchange.wiring.route(done) == before.route(done)
-    }
-
-    if @exchange.wiring.route(number) != before.route(number) { @number_credits[number] = operator }
-  }
-
-  // What the loop has done for each listed number, it has done for every number.
-  proof wiring.every_number_is_listed()
 }
 
 // In `after`, numbers lead where this swap would send them, and the same bookings are waiting.
@@ -88,12 +64,12 @@ pub fn undoing_changes_nothing(
     undoer,
   )
   town.reached_by(number) == before.reached_by(number)
-    and town.number_credits.get(number) == before.number_credits.get(number)
+    and town.credits.for_number(number) == before.credits.for_number(number)
 }
 
 // The operator whose swap sent the call that made this friendship.
 pub fn Town.credit_for(self, pair: Friendship) -> Str {
   proved require @friendships.all.has(pair)
 
-  @credits.get(pair) else panic("every friendship is credited")
+  @credits.by_friendship.get(pair) else panic("every friendship is credited")
 }
