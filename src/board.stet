@@ -49,7 +49,7 @@ pub fn changes(before: Town, after: Town, callers: [Person], mood: Mood) -> Text
   }
 
   for booking in after.waiting_bookings() {
-    number = booking.number
+    number = booking.number()
     if moved.has(number) {
       text.add("\n  {booking.caller}'s booked call to {booking.friend} at {number}")
       text.add(" {mood.gets} {after.reached_by(number)}.")
@@ -74,7 +74,7 @@ pub fn list_bookings(town: Town) -> Text {
 }
 
 fn booking_row(town: Town, booking: Booking) -> List<Text> {
-  Booking { caller, friend, number, .. } = booking
+  (caller, friend, number) = (booking.caller, booking.friend, booking.number())
   ["{caller}", "{friend}", "{number}", "{town.reached_by(number)}", "{town.number_of(friend)}"]
 }
 

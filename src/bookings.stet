@@ -3,17 +3,16 @@ must not panic
 
 import random
 import ./cast { Person }
+import ./credit { Jotting }
 import ./friendships { Friendship }
 import ./wiring { Number }
 
 const max_per_night = 3
 
-pub data Booking {
-  caller: Person,
-  friend: Person,
-  number: Number,     // what reached the friend at dawn
-  crossed_by: Text?,  // who had the credit for it then
-}
+// The number that reached the friend at dawn is taken down for this call alone.
+pub data Booking { caller: Person, friend: Person, jotting: Jotting }
+
+pub fn Booking.number(self) -> Number { @jotting.number }
 
 // How a booking stood at midnight.
 pub data Outcome { booking: Booking, is_kept: Bool }

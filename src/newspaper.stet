@@ -157,7 +157,9 @@ fn mishap_story(scene: Scene) -> Text {
   }
 }
 
-fn describe(booking: Booking) -> Text { "{booking.caller} to {booking.friend} at {booking.number}" }
+fn describe(booking: Booking) -> Text {
+  "{booking.caller} to {booking.friend} at {booking.number()}"
+}
 
 fn Report.midnight_story(self) -> Text {
   sentences: List<Text> = @outcomes.map(outcome => {

@@ -543,19 +543,20 @@ test "each of three bookings is kept or broken by itself" {
   complaints = office.town.complaints
 
   // The last digit is changed for just one of them.
-  Number { first, second, .. } = booked[0].number
+  Number { first, second, .. } = booked[0].number()
   other = [1, 2, 3].first_where(digit => booked.all(booking => {
-    booking.number != Number { first, second, third: digit }
+    booking.number() != Number { first, second, third: digit }
   })) else panic("the street is booked up")
 
-  reply = office.type_in("swap {booked[0].number} {first}{second}{other}")
+  reply = office.type_in("swap {booked[0].number()} {first}{second}{other}")
   expect reply.count("booked call") == 1
 
   _ = office.pass_until("Midnight. Bookings kept: 2 of 3. Complaints: {complaints + 1}.")
-  expect office.town.exchange.calls.map(call => call.number) == booked.map(it => it.number)
+  expect office.town.exchange.calls.map(call => call.number) == booked.map(it => it.number())
   _ = office.pass_until("The Bugle is out")
   paper = office.unwrapped_paper()
-  for at, Booking { caller, friend, number, .. } in booked {
+  for at, Booking { caller, friend, jotting } in booked {
+    number = jotting.number
     expect paper.contains("{caller} to {friend} at {number} was {["broken", "kept", "kept"][at]}.")
   }
 
@@ -589,7 +590,7 @@ fn office_near_the_end() -> Office {
 // Puts right each booked number in turn. That leaves the earlier ones alone, since the wiring at
 // dawn kept them all.
 fn Office.keep_bookings(edit self) {
-  for booking in copy @town.waiting_bookings() { @connect(booking.number, booking.friend) }
+  for booking in copy @town.waiting_bookings() { @connect(booking.number(), booking.friend) }
 }
 
 test "bookings lapse when the last trouble is mended, and the inspector gives a verdict" {
@@ -624,10 +625,10 @@ test "a booked call can mend the last trouble, and the souvenir counts it as bro
 
   _ = office.pass_until("A hush falls")
   booking = office.town.waiting_bookings().first_where(it => it.caller == :kit) else panic("lost")
-  office.connect(booking.number, :wilf)
+  office.connect(booking.number(), :wilf)
   _ = office.pass_until("NO SUCH THING AS A WRONG NUMBER")
   souvenir = office.unwrapped_paper()
-  expect souvenir.contains("Kit to Jasper at {booking.number} was broken.")
+  expect souvenir.contains("Kit to Jasper at {booking.number()} was broken.")
   expect souvenir.contains("Complaints: {1 + souvenir.count("was broken")}.")
   expect not office.pass(300).contains("The Bugle is out")
 }

@@ -47,11 +47,10 @@ pub type Town {
   // Somebody has the credit for each number that has moved.
   claim @credits.accounts_for(@exchange.wiring)
 
-  // If a number was taken down for a friend with no credit, it's the one that they began with.
-  claim every (_, friend), jotting in @jotted_numbers {
-    jotting.credit_when_jotted is not none
-      or @homes.subscriber_on(Wiring.straight().route(jotting.number)) == :person(friend)
-  }
+  // So a number that was taken down without credit is the one that the friend began with.
+  claim (every (_, friend), jotting in @jotted_numbers {
+    is_accounted_for(jotting, friend, @homes)
+  }) and every booking in @bookings { is_accounted_for(booking.jotting, booking.friend, @homes) }
 
   // A booking is for a call to the caller's helper, and nobody is in two.
   claim every booking in @bookings { @friendships.all.has(bookings.pair_of(booking)) }
@@ -59,12 +58,6 @@ pub type Town {
 
   // Some wiring keeps them all at once.
   claim any layout: Wiring { keeps_all(layout, @bookings, @homes) }
-
-  // A booked number with no credit is the one that the friend began with.
-  claim every booking in @bookings {
-    booking.crossed_by is not none
-      or @homes.subscriber_on(Wiring.straight().route(booking.number)) == :person(booking.friend)
-  }
 
   // Every call will be out of the booked calls' way by midnight,
   claim if @hour is :hush(steps_left) {

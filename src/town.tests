@@ -310,7 +310,7 @@ fn town_hushed_during_call(caller: Person, answerer: Person) -> Town {
   var town = town_before_hush(last: :jasper)
   town.send(town.usual_number(caller), answerer)
   expect town.plug_in(:person(caller))?.answerer == :person(answerer)
-  town.send(town.bookings[0].number, :odile)
+  town.send(town.bookings[0].number(), :odile)
   expect town.tick().has(:hush)
   town
 }
@@ -343,7 +343,7 @@ test "a booked caller who has answered a call finishes it before an early midnig
 
 test "a call carries on through an early midnight, and the morning waits for it" {
   var town = town_hushed_during_call(:nell, :rosa)
-  town.send(town.bookings[0].number, :rosa)
+  town.send(town.bookings[0].number(), :rosa)
   town.cut_hush_short()
   town.tick_until(event => event is :call(scene) and scene.stage is :busy(_))
   expect town.hour is :after_midnight and town.complaints == 1
@@ -498,7 +498,8 @@ fn Model.book(edit self, drawn: [Booking]) {
   @hush_length = 20
   @booked = Map()
   var people = Set<Person>()
-  for Booking { caller, friend, number, .. } in drawn {
+  for Booking { caller, friend, jotting } in drawn {
+    number = jotting.number
     expect @credits.has(Friendship { needer: caller, helper: friend })
     expect people.add(caller) and people.add(friend) and "{number}" == @number_of(friend)
     @booked[caller] = Booked { friend, number: "{number}", crossed_by: @moved_by.get("{number}") }

@@ -15,21 +15,17 @@ fn Town.take_bookings(edit self) {
     bookings.draw(@friendships.all, edit @rng)
   }
 
-  @bookings = pairs.map(pair => @booking_for(pair))
+  @bookings = pairs.map(pair => {
+    Booking { caller: pair.needer, friend: pair.helper, jotting: @jot_down(pair.helper) }
+  })
 
   // The wiring as it stands is the one that keeps them all.
   prove keeps_all(@exchange.wiring, @bookings, @homes)
 }
 
-fn Town.booking_for(self, pair: Friendship) -> Booking {
-  number = @number_of(pair.helper)
-  crossed_by: Text? = @credits.for_number(number)
-  Booking { caller: pair.needer, friend: pair.helper, number, crossed_by }
-}
-
 spec fn keeps_all(layout: Wiring, booked: [Booking], homes: Homes) -> Bool {
   every booking in booked {
-    homes.subscriber_on(layout.route(booking.number)) == :person(booking.friend)
+    homes.subscriber_on(layout.route(booking.number())) == :person(booking.friend)
   }
 }
 
@@ -65,28 +61,28 @@ fn Town.dial_bookings(edit self) -> List<Event> {
     invariant every event in events { is_up_to_date(event, @exchange.calls, @homes) }
     invariant every event in events { event is :call(scene) and scene.stage is :lifted }
     invariant every done in @bookings[..at] {
-      any event in events { dials(event, done, (old self).reached_by(done.number)) }
+      any event in events { dials(event, done, (old self).reached_by(done.number())) }
     }
 
     invariant (old @exchange.calls).is_prefix_of(@exchange.calls)
     invariant every call in @exchange.calls {
       clears_in_time(call, 0, @bookings, @homes) or any done in 0..at {
         @homes.subscriber_on(call.caller) == :person(@bookings[done].caller)
-          and call.number == @bookings[done].number
+          and call.number == @bookings[done].number()
           and call.wiring == @exchange.wiring
           and call.stage is :lifted
       }
     }
 
-    jotting = Jotting { number: booking.number, credit_when_jotted: booking.crossed_by }
-    events.push(:call(@dial(booking.caller, :chat(booking.friend), jotting)))
+    ticket = @ticket_to_chat(booking.friend, booking.jotting)
+    events.push(:call(@dial(booking.caller, booking.number(), ticket)))
   }
 
   events
 }
 
 fn Town.keeps(self, booking: Booking) -> Bool {
-  @reached_by(booking.number) == :person(booking.friend)
+  @reached_by(booking.number()) == :person(booking.friend)
 }
 
 // ## Keeping the lines free
@@ -161,7 +157,7 @@ spec fn settles_bookings_at_midnight(before: Town, after: Town, events: [Event])
 
 spec fn dials_every_booking(before: Town, events: [Event]) -> Bool {
   every booking in before.bookings {
-    any event in events { dials(event, booking, before.reached_by(booking.number)) }
+    any event in events { dials(event, booking, before.reached_by(booking.number())) }
   }
 }
 
@@ -179,7 +175,7 @@ spec fn dials(event: Event, booking: Booking, answerer: Subscriber) -> Bool {
   event is :call(scene)
     and scene.stage is :lifted
     and scene.caller == booking.caller
-    and scene.number == booking.number
+    and scene.number == booking.number()
     and scene.answerer == answerer
 }
 
@@ -190,5 +186,5 @@ spec fn finds_friend_busy(event: Event, booked: [Booking]) -> Bool {
 }
 
 spec fn Town.count_broken(self) -> Int {
-  @bookings.count(booking => @reached_by(booking.number) != :person(booking.friend))
+  @bookings.count(booking => @reached_by(booking.number()) != :person(booking.friend))
 }

@@ -105,13 +105,21 @@ fn Town.start_call(edit self, caller: Person) -> Scene {
   // The call is for whoever the number reaches now.
   claim result.caller == caller and result.answerer == (old self).reached_by(result.number)
 
-  errand = @choose_errand(caller)
-  jotting = match errand {
-    :trouble => Jotting { number: @usual_number(caller), credit_when_jotted: none }
-    :chat(friend) => @jotted_numbers.get((caller, friend)) else panic("friends trade numbers")
+  match @choose_errand(caller) {
+    :trouble => {
+      number = @usual_number(caller)
+      ticket = Ticket { errand: :trouble, credit_when_dialed: @credits.for_number(number) }
+      @dial(caller, number, ticket)
+    }
+    :chat(friend) => {
+      jotting = @jotted_numbers.get((caller, friend)) else panic("friends trade numbers")
+      @dial(caller, jotting.number, @ticket_to_chat(friend, jotting))
+    }
   }
+}
 
-  @dial(caller, errand, jotting)
+fn Town.ticket_to_chat(self, friend: Person, jotting: Jotting) -> Ticket {
+  Ticket { errand: :chat(friend), credit_when_dialed: @credits.for_jotting(jotting) }
 }
 
 // A trouble comes first. Once it's over, a person has time for their friends.
@@ -124,43 +132,37 @@ fn Town.choose_errand(edit self, caller: Person) -> Errand {
   :chat(@rng.choice(@friendships.friends_of(caller)) else panic("a helper is a friend"))
 }
 
-// Dials a number that the caller has down, for an ordinary call or a booked one.
-fn Town.dial(edit self, caller: Person, errand: Errand, jotting: Jotting) -> Scene {
+// Every call begins here, whether it's an ordinary one or a booked one.
+fn Town.dial(edit self, caller: Person, number: Number, take ticket: Ticket) -> Scene {
   proved require not @exchange.calls.any(call => call.holds(@homes.line_of(:person(caller))))
   proved require @hour is not :hush(_)
+
+  // At midnight, no booked friend is dialing, and no two booked calls are for the same number.
   proved require if @hour is :after_midnight {
     (every booking in @bookings { booking.friend != caller }) and every call in @exchange.calls {
       clears_in_time(call, 0, @bookings, @homes)
         or (call.wiring == @exchange.wiring
-          and call.number != jotting.number
+          and call.number != number
           and every booking in @bookings {
             @homes.subscriber_on(call.caller) != :person(booking.friend)
           })
     }
   }
 
-  proved require if errand is :chat(friend) { @friendships.are_friends(caller, friend) }
-  proved require if jotting.credit_when_jotted is none {
-    @homes.subscriber_on(Wiring.straight().route(jotting.number)) == match errand {
+  proved require if ticket.errand is :chat(friend) { @friendships.are_friends(caller, friend) }
+
+  // A call with no credit goes where it was meant to, so it can't make a friendship.
+  proved require if ticket.credit_when_dialed is none {
+    @reached_by(number) == match ticket.errand {
       :trouble => cast.usually_rings(caller)
       :chat(friend) => :person(friend)
     }
   }
 
-  claim result.caller == caller and result.number == jotting.number and result.stage is :lifted
-  claim result.answerer == (old self).reached_by(jotting.number)
+  claim result.caller == caller and result.number == number and result.stage is :lifted
+  claim result.answerer == (old self).reached_by(number)
 
-  number = jotting.number
-  credit_when_dialed: Text? = @credits.for_jotting(jotting)
-
-  prove if credit_when_dialed is none {
-    @reached_by(number) == match errand {
-      :trouble => cast.usually_rings(caller)
-      :chat(friend) => :person(friend)
-    }
-  }
-
-  prove if credit_when_dialed is none and @reached_by(number) is :person(answerer) {
+  prove if ticket.credit_when_dialed is none and @reached_by(number) is :person(answerer) {
     @friendships.possible(caller, answerer) is none
   }
 
@@ -168,7 +170,7 @@ fn Town.dial(edit self, caller: Person, errand: Errand, jotting: Jotting) -> Sce
 
   call =
     @exchange.dial(@homes.line_of(:person(caller)), number) else panic("the caller's line is free")
-  @tickets[caller] = Ticket { errand, credit_when_dialed }
+  @tickets[caller] = ticket
   @scene_of(call)
 }
 
@@ -246,7 +248,7 @@ fn Town.hang_up(edit self, scene: Scene) -> Friendship? {
   @yet_to_call.retain(person => person != scene.caller)
 
   // Someone who misses a friend finds out the new number, so no swap parts them for good.
-  if scene.errand is :chat(friend) and scene.is_astray() { @jot_down(scene.caller, friend) }
+  if scene.errand is :chat(friend) and scene.is_astray() { @learn_number(scene.caller, friend) }
 
   if scene.stage is not :talking(_, _) { return none }
   answerer = try scene.answerer.as_person()
@@ -255,8 +257,8 @@ fn Town.hang_up(edit self, scene: Scene) -> Friendship? {
   pair = try @friendships.possible(scene.caller, answerer)
   operator = scene.credit_when_dialed else panic("only a swap sends a call to someone new")
   @credits.award(pair, operator)
-  @jot_down(pair.needer, pair.helper)
-  @jot_down(pair.helper, pair.needer)
+  @learn_number(pair.needer, pair.helper)
+  @learn_number(pair.helper, pair.needer)
   @friendships.meet(scene.caller, answerer)
 }
 

@@ -15,9 +15,16 @@ pub fn Town.number_of(self, person: Person) -> Number {
   @exchange.wiring.number_of(@homes.line_of(:person(person)))
 }
 
-fn Town.jot_down(edit self, person: Person, friend: Person) {
-  number = @number_of(friend)
-  @jotted_numbers[(person, friend)] = @credits.jot_down(number)
+// Takes down the number that reaches the friend now, for ordinary calls or for a booked one.
+fn Town.jot_down(self, friend: Person) -> Jotting { @credits.jot_down(@number_of(friend)) }
+
+fn Town.learn_number(edit self, person: Person, friend: Person) {
+  @jotted_numbers[(person, friend)] = @jot_down(friend)
+}
+
+spec fn is_accounted_for(jotting: Jotting, friend: Person, homes: Homes) -> Bool {
+  jotting.credit_when_jotted is not none
+    or homes.subscriber_on(Wiring.straight().route(jotting.number)) == :person(friend)
 }
 
 pub fn Town.swap(edit self, swap: Swap, operator: Str) {
