@@ -1,7 +1,6 @@
-fn friendship_of(needer: Person) -> Friendship {
-  helper = Person.all.first_where(person => person.offers == needer.needs) else panic("no helper")
-  Friendship { needer, helper }
-}
+import ./helpers { helper_for }
+
+fn friendship_of(needer: Person) -> Friendship { Friendship { needer, helper: helper_for(needer) } }
 
 test "up to three pairs are drawn, with nobody twice, and fewer only if no other would fit" (
   seed: u64,

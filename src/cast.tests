@@ -1,3 +1,5 @@
+import ./helpers { helper_for }
+
 test "somebody else offers what each person needs" {
   needer = each(Person.all)
   expect Person.all.any(helper => helper != needer and helper.offers == needer.needs)
@@ -19,9 +21,6 @@ test "no two people need each other" {
 
 test "help passes round the whole town in one ring, as the souvenir edition says" {
   var person = Person.bram, met = Set<Person>()
-  while met.add(person) {
-    person = Person.all.first_where(helper => helper.offers == person.needs) else panic("no helper")
-  }
-
+  while met.add(person) { person = helper_for(person) }
   expect person == :bram and met.size == Person.all.size
 }

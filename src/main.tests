@@ -1,6 +1,7 @@
 // These tests run the real main on a simulated network and clock.
 import tasks
 import server/scenarios { checkpoint, close, send_sigterm, wait, write_bytes, write_bytes_until }
+import ./helpers { unwrapped }
 
 with scenarios
 
@@ -9,17 +10,19 @@ fn with_server(scenario: fn()) {
 }
 
 // Types a line on the named connection, and returns what arrives next.
-fn send(connection: Str, line: Str) -> Text {
+fn type_in(connection: Str, line: Str) -> Text {
   write_bytes(connection, "{line}\n", 1s).bytes().utf8_lossy()
 }
 
 fn receive(connection: Str) -> Text { write_bytes(connection, "", 100ms).bytes().utf8_lossy() }
 
-// The connection is named after its player.
-fn sign_in(name: Str) {
+// Signs in, and returns the welcome. The connection is named after its player.
+fn welcome_for(name: Str) -> Text {
   expect receive(name).contains("What's your name")
-  expect send(name, name).starts_with("Good evening")
+  type_in(name, name)
 }
+
+fn sign_in(name: Str) { expect welcome_for(name).starts_with("Good evening") }
 
 // Returns all that the player hears until the call ends.
 fn hear_out(name: Str, typed: Str) -> Text {
@@ -33,9 +36,9 @@ fn hear_out(name: Str, typed: Str) -> Text {
 test "a player traces a number, is forgiven a slip, and quits" {
   with_server(() => {
     sign_in("ann")
-    expect send("ann", "trace 213")
+    expect type_in("ann", "trace 213")
       == "213 goes through Old Town to 3 Market Row: Kit the chimney sweep.\n"
-    expect send("ann", "\ntrase 213") == "That isn't a command. Type: help\n"
+    expect type_in("ann", "\ntrase 213") == "That isn't a command. Type: help\n"
 
     reply = write_bytes("ann", "quit\r\n", 1s)
     expect reply.bytes() == "Good night, Operator Ann.\n" and reply.is_closed()
@@ -47,9 +50,9 @@ test "one player's swap is announced, and redirects the numbers for everyone" {
     sign_in("ann")
     sign_in("bob")
     expect receive("ann") == "Operator Bob pulls up a stool.\n"
-    expect send("ann", "swap 2 3") == "You cross 2 and 3. That moves 18 numbers.\n"
+    expect type_in("ann", "swap 2 3") == "You cross 2 and 3. That moves 18 numbers.\n"
     expect receive("bob") == "Operator Ann crosses 2 and 3.\n"
-    expect send("bob", "trace 213")
+    expect type_in("bob", "trace 213")
       == "213 goes through Hillside to 3 Orchard Rise: Bram the baker.\n"
   })
 }
@@ -61,14 +64,14 @@ test "a first line that isn't a name ends the connection, and nothing after it i
     expect reply.bytes().starts_with("A name is") and reply.is_closed()
 
     sign_in("bob")
-    expect send("bob", "trace 213").contains("Kit")
+    expect type_in("bob", "trace 213").contains("Kit")
   })
 }
 
 test "of the players who ask for a name at once, one gets it" {
   with_server(() => {
     for at in 0..3 { _ = receive("client-{at}") }
-    replies = simulate(only: [], () => tasks.map_index(3, at => send("client-{at}", "ann")))
+    replies = simulate(only: [], () => tasks.map_index(3, at => type_in("client-{at}", "ann")))
     expect replies.count(reply => reply.starts_with("Good evening")) == 1
     expect replies.count(reply => reply.contains("already on duty")) == 2
   })
@@ -78,7 +81,7 @@ test "a dropped connection frees its name" {
   with_server(() => {
     sign_in("ann")
     sign_in("bob")
-    expect send("bob", "who") == "On duty: Ann, Bob.\n"
+    expect type_in("bob", "who") == "On duty: Ann, Bob.\n"
     close("ann")
     expect receive("bob") == "Operator Ann goes home.\n"
     sign_in("ann")
@@ -90,7 +93,7 @@ test "lamps show the town's calls, except to a player who asks for quiet" {
     wait(10m)  // The town doesn't start without an operator.
     sign_in("ann")
     sign_in("bob")
-    expect send("bob", "quiet") == "Your lamps are off.\n"
+    expect type_in("bob", "quiet") == "Your lamps are off.\n"
     wait(15s)
     expect receive("ann") == """
       Operator Bob pulls up a stool.
@@ -127,8 +130,8 @@ test "a listener hears a call from the first digit, even if they plug in late" {
     sign_in("ann")
     sign_in("bob")
     _ = receive("ann")
-    expect send("bob", "quiet") == "Your lamps are off.\n"
-    opening = send("ann", "listen ida")
+    expect type_in("bob", "quiet") == "Your lamps are off.\n"
+    opening = type_in("ann", "listen ida")
     wait(6s)
 
     heard = hear_out("bob", "listen ned\n")
@@ -150,8 +153,8 @@ test "two players' swaps bring the baker to the lighthouse keeper" {
   with_server(() => {
     sign_in("ann")
     sign_in("bob")
-    _ = send("bob", "swap 231 233")
-    _ = send("ann", "swap 231 232")
+    _ = type_in("bob", "swap 231 233")
+    _ = type_in("ann", "swap 231 232")
     news = """
       *** Bram the baker and Odile the lighthouse keeper are friends!
       *** Operator Ann crossed the wires. Troubles mended: 1 of 24.
@@ -160,7 +163,7 @@ test "two players' swaps bring the baker to the lighthouse keeper" {
     heard = hear_out("ann", "listen bram\n")
     expect heard.contains("Odile:   Three? That's my teatime!") and heard.ends_with(news)
     expect receive("bob").ends_with(news)
-    expect send("bob", "friends")
+    expect type_in("bob", "friends")
       == "Bram the baker  found Odile the lighthouse keeper  (Ann)\nTroubles mended: 1 of 24.\n"
   })
 }
@@ -169,7 +172,7 @@ test "two players' swaps bring the baker to the lighthouse keeper" {
 fn take_turns(turns: [(Str, Str)]) {
   sign_in("ann")
   sign_in("bob")
-  for (name, line) in turns { _ = send(name, line) }
+  for (name, line) in turns { _ = type_in(name, line) }
 }
 
 // Hears Bram's call out, and checks who is named for his friendship with Odile in the news, the
@@ -180,20 +183,20 @@ fn expect_credit(operator: Str) {
     *** Operator {operator} crossed the wires. Troubles mended: 1 of 24.
 
     """)
-  expect send("ann", "friends").contains("found Odile the lighthouse keeper  ({operator})")
+  expect type_in("ann", "friends").contains("found Odile the lighthouse keeper  ({operator})")
   wait(190s)
   _ = receive("ann")
-  paper = send("ann", "paper").words().list().join(" ")
+  paper = unwrapped(type_in("ann", "paper"))
   expect paper.contains("chat to. They are now firm friends. Operator {operator} denies")
 }
 
 test "a swap that's undone takes no credit, but both are announced and counted" {
   with_server(() => {
     take_turns([("ann", "swap 231 232"), ("bob", "swap 1 2")])
-    expect send("bob", "swap 2 1") == "You cross 2 and 1. That moves 18 numbers.\n"
+    expect type_in("bob", "swap 2 1") == "You cross 2 and 1. That moves 18 numbers.\n"
     expect receive("ann") == "Operator Bob crosses 1 and 2.\nOperator Bob crosses 2 and 1.\n"
     expect_credit("Ann")
-    expect send("ann", "paper").contains("Engineers found 3 swaps")
+    expect type_in("ann", "paper").contains("Engineers found 3 swaps")
   })
 }
 
@@ -214,7 +217,7 @@ test "one operator can undo another's swap" {
 test "only the very next swap counts as an undoing" {
   with_server(() => {
     take_turns([("ann", "swap 231 232")])
-    for line in ["swap 1 2", "swap 311 312", "swap 1 2"] { _ = send("bob", line) }
+    for line in ["swap 1 2", "swap 311 312", "swap 1 2"] { _ = type_in("bob", line) }
     expect_credit("Bob")
   })
 }
@@ -222,8 +225,8 @@ test "only the very next swap counts as an undoing" {
 test "other commands and a refused swap don't come between a swap and its undoing" {
   with_server(() => {
     take_turns([("ann", "swap 231 232"), ("bob", "swap 1 2"), ("bob", "board")])
-    expect send("bob", "swap 111 333").starts_with("Those are on different switches")
-    _ = send("bob", "swap 1 2")
+    expect type_in("bob", "swap 111 333").starts_with("Those are on different switches")
+    _ = type_in("bob", "swap 1 2")
     expect_credit("Ann")
   })
 }
@@ -232,11 +235,12 @@ test "a try isn't announced or counted, and doesn't come between a swap and its 
   with_server(() => {
     take_turns([("ann", "swap 231 232"), ("bob", "swap 1 2")])
     _ = receive("ann")
-    expect send("bob", "try 21 23") == "Suppose you cross 21 and 23. That would move 6 numbers.\n"
+    expect type_in("bob", "try 21 23")
+      == "Suppose you cross 21 and 23. That would move 6 numbers.\n"
     expect receive("ann") == ""
-    _ = send("bob", "swap 1 2")
+    _ = type_in("bob", "swap 1 2")
     expect_credit("Ann")
-    expect send("ann", "paper").contains("Engineers found 3 swaps")
+    expect type_in("ann", "paper").contains("Engineers found 3 swaps")
   })
 }
 
@@ -250,7 +254,7 @@ test "a call keeps its credit when the swap that sent it is undone" {
 test "a swap during their first call gives a new friend a number that was never dialed" {
   with_server(() => {
     sign_in("ann")
-    _ = send("ann", "swap 231 232")
+    _ = type_in("ann", "swap 231 232")
     _ = write_bytes_until("ann", "listen bram\n", 30s, heard => heard.bytes().contains("ringing"))
     expect hear_out("ann", "swap 1 2\n").contains("are friends!")
 
@@ -265,17 +269,17 @@ test "the notebook has what was overheard, follows the wiring, and drops what's 
     sign_in("ann")
     wait(5s)
     _ = receive("ann")
-    expect send("ann", "notes").starts_with("There are no leads")
+    expect type_in("ann", "notes").starts_with("There are no leads")
 
     _ = hear_out("ann", "listen ida\n")
     _ = hear_out("ann", "listen nell\n")
-    expect send("ann", "swap 31 33") == """
+    expect type_in("ann", "swap 31 33") == """
       You cross 31 and 33. That moves 6 numbers.
         Ida dials 332, and will get Hugo instead of Ned.
         Nell dials 313, and will get Rosa instead of Bram.
 
       """
-    expect send("ann", "notes") == """
+    expect type_in("ann", "notes") == """
       IN NEED  DIALS  GETS  WANTS
       Ida      332    Hugo  a guard against small eaters of books
       Nell     313    Rosa  a feast for hungry bees
@@ -287,24 +291,24 @@ test "the notebook has what was overheard, follows the wiring, and drops what's 
       """
 
     expect hear_out("ann", "listen nell\n").contains("are friends")
-    expect not send("ann", "notes").contains("Nell")
+    expect not type_in("ann", "notes").contains("Nell")
   })
 }
 
 test "the paper reports the night's results, and its small ad is a lead" {
   with_server(() => {
     sign_in("ann")
-    _ = send("ann", "quiet")
-    expect send("ann", "paper").contains("SMALL ADS. Odile")
-    expect send("ann", "notes").contains("Odile")
+    _ = type_in("ann", "quiet")
+    expect type_in("ann", "paper").contains("SMALL ADS. Odile")
+    expect type_in("ann", "notes").contains("Odile")
 
-    _ = send("ann", "swap 231 232")
+    _ = type_in("ann", "swap 231 232")
     _ = hear_out("ann", "listen bram\n")
     _ = hear_out("ann", "listen bram\n")
-    _ = send("ann", "swap 11 12")
+    _ = type_in("ann", "swap 11 12")
     wait(190s)
     expect receive("ann") == "The Bugle is out: BAKER AND BEACON TALK TILL DAWN. (Type: paper)\n"
-    expect send("ann", "paper") == """
+    expect type_in("ann", "paper") == """
       ========================================================================
                                THE MUDDLECOMBE BUGLE
                              The morning after night 1
@@ -336,7 +340,7 @@ test "the paper reports the night's results, and its small ad is a lead" {
 
     wait(190s)
     _ = receive("ann")
-    next_day = send("ann", "paper")
+    next_day = type_in("ann", "paper")
     expect next_day.contains("after night 2") and not next_day.contains("BEACON")
   })
 }
@@ -358,19 +362,19 @@ fn play_until_hush() {
 test "a try in the hush foretells a broken booking, and breaks nothing" {
   with_server(() => {
     play_until_hush()
-    board = send("ann", "board")
-    expect send("ann", "try 1 2") == """
+    board = type_in("ann", "board")
+    expect type_in("ann", "try 1 2") == """
       Suppose you cross 1 and 2. That would move 18 numbers.
         Bram's booked call to Odile at 231 would get Una.
 
       """
-    expect send("ann", "board") == board
-    expect send("ann", "try 111 333") == send("ann", "swap 111 333")
+    expect type_in("ann", "board") == board
+    expect type_in("ann", "try 111 333") == type_in("ann", "swap 111 333")
 
     midnight = "Midnight. Bookings kept: 1 of 1. Complaints: 0.\n"
     for name in ["ann", "bob"] { expect wait_for(name, "Midnight") == midnight }
     _ = wait_for("ann", "The Bugle is out")
-    expect send("ann", "paper").contains("Engineers found 0 swaps")
+    expect type_in("ann", "paper").contains("Engineers found 0 swaps")
   })
 }
 
@@ -384,7 +388,7 @@ test "a booking goes by just the swaps that are announced before midnight" {
     wait(26s)
     _ = simulate(only: [], () => tasks.map(["bob", "cy"], name => {
       for _ in 0..15 {
-        _ = send(name, "swap 1 2")
+        _ = type_in(name, "swap 1 2")
         wait(300ms)
       }
     }))
@@ -401,9 +405,9 @@ test "a booking goes by just the swaps that are announced before midnight" {
 test "ready takes no other words, and can be typed in capitals" {
   with_server(() => {
     play_until_hush()
-    expect send("ann", "ready now") == "That isn't a command. Type: help\n"
-    expect send("ann", "bookings").contains("Midnight is 20 steps away.")
-    expect send("ann", "READY") == "You're ready. Midnight is 1 step away.\n"
+    expect type_in("ann", "ready now") == "That isn't a command. Type: help\n"
+    expect type_in("ann", "bookings").contains("Midnight is 20 steps away.")
+    expect type_in("ann", "READY") == "You're ready. Midnight is 1 step away.\n"
     wait(1.5s)
     expect receive("bob") == """
       Operator Ann is ready. Midnight is 1 step away.
@@ -419,7 +423,7 @@ test "of the players who are ready at once, one is announced, and there's one mi
     sign_in("cy")
     for name in ["ann", "bob"] { _ = receive(name) }
     replies = simulate(only: [], () => tasks.map(["ann", "cy"], name => {
-      send(name, "ready") + receive(name)
+      type_in(name, "ready") + receive(name)
     }))
 
     expect replies.all(reply => reply.contains("You're ready. Midnight is 1 step away.\n"))
@@ -451,15 +455,15 @@ test "nothing that players do in the hush, but ready, changes how far off midnig
     hush = checkpoint()
 
     // They go in one write, so that all of this fits in the hush's first step.
-    replies = send("ann", lines.join("\nbookings\n") + "\nbookings")
+    replies = type_in("ann", lines.join("\nbookings\n") + "\nbookings")
     expect replies.count("Midnight is 20 steps away.") == lines.size
 
-    _ = send("bob", "quit")
+    _ = type_in("bob", "quit")
     for name in ["cy", "di"] { sign_in(name) }
-    _ = send("cy", "quit")
+    _ = type_in("cy", "quit")
     close("di")
     expect receive("ann").ends_with("Operator Di goes home.\n")
-    expect send("ann", "bookings").contains("Midnight is 20 steps away.")
+    expect type_in("ann", "bookings").contains("Midnight is 20 steps away.")
 
     expect wait_for("ann", "Midnight") == "Midnight. Bookings kept: 1 of 1. Complaints: 0.\n"
     expect (checkpoint().at - hush.at).ceil_div(1500) == 20  // A step is 1,500 ms.
@@ -468,23 +472,17 @@ test "nothing that players do in the hush, but ready, changes how far off midnig
 
 const welcome_ending = "Try these:  listen bram   paper   notes   board   help\n"
 
-// Signs in, and returns the welcome.
-fn welcome_for(name: Str) -> Text {
-  _ = receive(name)
-  send(name, name)
-}
-
 test "someone who signs in during the hush is told of it, in time to put the wires right" {
   with_server(() => {
     play_until_hush()
-    for (name, line) in [("bob", "quit"), ("ann", "swap 1 2")] { _ = send(name, line) }
-    while not send("ann", "bookings").contains("Midnight is 2 steps away.") { wait(500ms) }
-    _ = send("ann", "quit")
+    for (name, line) in [("bob", "quit"), ("ann", "swap 1 2")] { _ = type_in(name, line) }
+    while not type_in("ann", "bookings").contains("Midnight is 2 steps away.") { wait(500ms) }
+    _ = type_in("ann", "quit")
     wait(10m)
 
     warning = "The town is hushed. Midnight is 2 steps away. (Type: bookings, or ready)\n"
     expect welcome_for("cy").ends_with(welcome_ending + warning)
-    _ = send("cy", "swap 1 2")
+    _ = type_in("cy", "swap 1 2")
     wait(3s)
     expect receive("cy") == "Midnight. Bookings kept: 1 of 1. Complaints: 0.\n"
   })
@@ -493,7 +491,7 @@ test "someone who signs in during the hush is told of it, in time to put the wir
 test "the welcome gives the count after a ready, to the newcomer alone" {
   with_server(() => {
     play_until_hush()
-    _ = send("ann", "ready")
+    _ = type_in("ann", "ready")
     warning = "The town is hushed. Midnight is 1 step away. (Type: bookings, or ready)\n"
     expect welcome_for("cy").ends_with(welcome_ending + warning)
     expect receive("ann") == "Operator Cy pulls up a stool.\n"
@@ -514,7 +512,7 @@ test "the welcome has no warning before the hush, or between midnight and the pa
 test "the help fits a terminal, and explains booked calls" {
   with_server(() => {
     sign_in("ann")
-    help = send("ann", "help")
+    help = type_in("ann", "help")
     expect help.lines().all(row => row.size < 80)
     expect help.contains(each("try A B", "bookings", "hush", "Midnight", "complaint", "inspector"))
     expect help.contains("ready         cut the hush short")
@@ -524,10 +522,11 @@ test "the help fits a terminal, and explains booked calls" {
 test "the example in the help works" {
   with_server(() => {
     sign_in("ann")
-    expect send("ann", "help").contains("swap 1 2 (now at 232), swap 23 21 (at 212), swap 212 213")
-    (_, wanted) = send("ann", "trace 132").cut(':')
-    _ = send("ann", "swap 1 2\nswap 23 21\nswap 212 213")
-    expect send("ann", "trace 213").ends_with(wanted else panic("132 wasn't traced"))
+    expect type_in("ann", "help")
+      .contains("swap 1 2 (now at 232), swap 23 21 (at 212), swap 212 213")
+    (_, wanted) = type_in("ann", "trace 132").cut(':')
+    _ = type_in("ann", "swap 1 2\nswap 23 21\nswap 212 213")
+    expect type_in("ann", "trace 213").ends_with(wanted else panic("132 wasn't traced"))
   })
 }
 
@@ -546,8 +545,8 @@ test "swaps that are made at once all take effect, in the order that they're ann
     swaps = [("ann", "1 2"), ("bob", "2 3"), ("cy", "11 13")]
     for (name, _) in swaps { sign_in(name) }
     sign_in("di")
-    straight = send("di", "board")
-    _ = simulate(only: [], () => tasks.map(swaps, ((name, pair)) => send(name, "swap {pair}")))
+    straight = type_in("di", "board")
+    _ = simulate(only: [], () => tasks.map(swaps, ((name, pair)) => type_in(name, "swap {pair}")))
 
     // Each swap undoes itself, so making them again in reverse straightens the wires.
     announced = receive("di").lines().map(row => Text(row))
@@ -555,21 +554,21 @@ test "swaps that are made at once all take effect, in the order that they're ann
     for row in announced.reversed() {
       [_, _, "crosses", one, "and", other] =
         row.trim_suffix(".").words().list() else panic("not a swap")
-      _ = send("di", "swap {one} {other}")
+      _ = type_in("di", "swap {one} {other}")
     }
 
-    expect send("di", "board") == straight
+    expect type_in("di", "board") == straight
   })
 }
 
 test "a line that's too long ends only that player's connection" {
   with_server(() => {
     sign_in("ann")
-    expect send("ann", "who".pad_end(256)) == "On duty: Ann.\n"
+    expect type_in("ann", "who".pad_end(256)) == "On duty: Ann.\n"
     expect write_bytes("ann", [0xff, 0, '\n'], 1s).bytes() == "That isn't a command. Type: help\n"
-    expect send("ann", "who".pad_end(each(257, 300))) == "That line is too long.\n"
+    expect type_in("ann", "who".pad_end(each(257, 300))) == "That line is too long.\n"
     sign_in("bob")
-    expect send("bob", "who") == "On duty: Bob.\n"
+    expect type_in("bob", "who") == "On duty: Bob.\n"
   })
 }
 
@@ -601,10 +600,10 @@ test "half a command is dropped with its connection after five minutes" {
 test "a player who only watches keeps their stool" {
   with_server(() => {
     sign_in("ann")
-    _ = send("ann", "quiet")
+    _ = type_in("ann", "quiet")
     wait(20m)
     _ = receive("ann")
-    expect send("ann", "who") == "On duty: Ann.\n"
+    expect type_in("ann", "who") == "On duty: Ann.\n"
   })
 }
 
@@ -612,10 +611,10 @@ test "a player who takes nothing that's sent for a minute is disconnected" {
   with_server(() => {
     sign_in("ann")
     sign_in("bob")
-    _ = send("ann", "quiet")
-    for _ in 0..4 { _ = send("ann", "swap 211 212\n".repeat(600)) }
+    _ = type_in("ann", "quiet")
+    for _ in 0..4 { _ = type_in("ann", "swap 211 212\n".repeat(600)) }
     wait(45s)
-    expect send("ann", "who").ends_with("On duty: Ann, Bob.\n")
+    expect type_in("ann", "who").ends_with("On duty: Ann, Bob.\n")
     wait(30s)
     expect receive("ann") == "Operator Bob goes home.\n"
   })
@@ -636,17 +635,18 @@ test "a name that's on duty is refused in any case, and the caller can give anot
   with_server(() => {
     sign_in("ann")
     _ = receive("second")
-    expect send("second", "ANN") == "Operator Ann is already on duty. What else do they call you?\n"
-    expect send("second", "abe").starts_with("Good evening, Operator Abe.")
+    expect type_in("second", "ANN")
+      == "Operator Ann is already on duty. What else do they call you?\n"
+    expect type_in("second", "abe").starts_with("Good evening, Operator Abe.")
     expect receive("ann") == "Operator Abe pulls up a stool.\n"
-    expect send("ann", "who") == "On duty: Abe, Ann.\n"
+    expect type_in("ann", "who") == "On duty: Abe, Ann.\n"
   })
 }
 
 test "a recording can be listened to once it has answered, and not before" {
   with_server(() => {
     take_turns([("bob", "quiet"), ("ann", "listen bram")])
-    expect send("bob", "listen weather")
+    expect type_in("bob", "listen weather")
       == "Nobody is calling the weather line, and a recording makes no calls.\n"
 
     _ = wait_for("ann", "ringing the weather line")
@@ -670,10 +670,10 @@ test "a recording can be listened to once it has answered, and not before" {
 test "a listener who moves to another call hears and notes no more of the first" {
   with_server(() => {
     sign_in("ann")
-    _ = send("ann", "quiet\nlisten bram")
+    _ = type_in("ann", "quiet\nlisten bram")
     _ = wait_for("ann", "Here is the forecast")
     expect hear_out("ann", "listen ida\n") == idas_call
-    expect send("ann", "notes") == """
+    expect type_in("ann", "notes") == """
       IN NEED  DIALS  GETS  WANTS
       Ida      332    Ned   a guard against small eaters of books
 
@@ -697,7 +697,7 @@ test "a call to a friend that goes astray gives away a talent, and no need" {
         (click)
 
       """)
-    expect send("ann", "notes") == """
+    expect type_in("ann", "notes") == """
       OF USE  IS AT  TALENT
       Una     231    crosses the bay each dawn, without a boat
 
@@ -712,7 +712,7 @@ test "a recording answers a stray plea with its message, and has no talent to no
         Weather: ...rain at first, and then more of it, becoming personal by
                  Thursday.
       """)
-    expect send("ann", "notes") == """
+    expect type_in("ann", "notes") == """
       IN NEED  DIALS  GETS     WANTS
       Otto     233    Weather  a dinner that can't be burned
 
@@ -723,10 +723,10 @@ test "a recording answers a stray plea with its message, and has no talent to no
 test "bookings counts the last caller of the night as one person" {
   with_server(() => {
     sign_in("ann")
-    _ = send("ann", "swap 231 232\nlisten bram")
+    _ = type_in("ann", "swap 231 232\nlisten bram")
     _ = wait_for("ann", "The Bugle is out")
     _ = wait_for("ann", "* Nell")
-    expect send("ann", "bookings")
+    expect type_in("ann", "bookings")
       .ends_with("Before the hush and midnight: 1 person yet to call. Complaints: 0.\n")
   })
 }
@@ -734,11 +734,12 @@ test "bookings counts the last caller of the night as one person" {
 test "there are other ways to ask for help, and each mistake gets its own advice" {
   with_server(() => {
     sign_in("ann")
-    help = send("ann", "help")
-    for line in ["?", "help swap"] { expect send("ann", line) == help }
-    expect send("ann", "listen zed")
+    help = type_in("ann", "help")
+    for line in ["?", "help swap"] { expect type_in("ann", line) == help }
+    expect type_in("ann", "listen zed")
       == "Listen to whom? Give a name from the board, as in: listen bram\n"
-    expect send("ann", "trace 214") == "A number has three digits from 1 to 3, as in: trace 213\n"
-    expect send("ann", "swap 12 12") == "That's the same contact twice.\n"
+    expect type_in("ann", "trace 214")
+      == "A number has three digits from 1 to 3, as in: trace 213\n"
+    expect type_in("ann", "swap 12 12") == "That's the same contact twice.\n"
   })
 }

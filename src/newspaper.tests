@@ -1,4 +1,4 @@
-import ./helpers { busy, goodbye, hello, scene }
+import ./helpers { busy, goodbye, hello, introduce, scene, unwrapped }
 
 fn edition_of(scenes: [Scene]) -> Edition {
   var report = Report()
@@ -6,27 +6,27 @@ fn edition_of(scenes: [Scene]) -> Edition {
   report.to_edition(Town(1), 1, [])
 }
 
-fn unwrapped(edition: Edition) -> Text { edition.text.words().list().join(" ") }
-
 test "the headline goes to a mishap before a chat" {
   chat = scene(:bram, :chat(:odile), :person(:odile), goodbye)
   mishap = scene(:odile, :chat(:bram), :person(:hugo), goodbye)
   expect edition_of([chat]).headline == "FRIENDS TALK LATE INTO NIGHT"
   expect edition_of([chat, mishap]).headline == "WIRES CROSSED; TOWN BAFFLED"
-  expect unwrapped(edition_of([mishap])).contains("Odile had news for Bram, and Hugo the mayor got")
+  text = unwrapped(edition_of([mishap]).text)
+  expect text.contains("Odile had news for Bram, and Hugo the mayor got")
 }
 
 test "ringing yourself is a mishap" {
-  expect unwrapped(edition_of([scene(:bram, :trouble, :person(:bram), busy)]))
+  expect unwrapped(edition_of([scene(:bram, :trouble, :person(:bram), busy)]).text)
     .contains("CROSSED LINES. Bram rang Bram, who was on the telephone at the time.")
 }
 
 test "a happy accident, a neighbor's busy tone and an unfinished call aren't mishaps" {
-  text = unwrapped(edition_of([
+  edition = edition_of([
     scene(:bram, :trouble, :person(:odile), goodbye, Friendship { needer: :bram, helper: :odile }),
     scene(:ida, :trouble, :person(:hugo), busy),
     scene(:kit, :trouble, :person(:hugo), hello),
-  ]))
+  ])
+  text = unwrapped(edition.text)
   expect not text.contains("CROSSED LINES")
   expect text.contains("Of 2 calls, 1 went astray and 1 got the busy tone.")
 }
@@ -34,18 +34,9 @@ test "a happy accident, a neighbor's busy tone and an unfinished call aren't mis
 // Ann makes one friendship, and then Bob makes two.
 fn town_with_three_friendships() -> Town {
   var town = Town(1)
-  introductions: [(Person, Person, Str); 3] = [
-    (:bram, :odile, "Ann"),
-    (:kit, :jasper, "Bob"),
-    (:nell, :rosa, "Bob"),
-  ]
-  for (needer, helper, operator) in introductions {
-    line = town.exchange.wiring.route(town.number_of(helper))
-    swaps = town.exchange.wiring.swaps_to_send(town.usual_number(needer), line)
-    for swap in swaps { town.swap(swap, operator) }
-    while town.friendships.helper_of(needer) is none { _ = town.tick() }
-  }
-
+  introduce(edit town, :bram, :odile, "Ann")
+  introduce(edit town, :kit, :jasper, "Bob")
+  introduce(edit town, :nell, :rosa, "Bob")
   town
 }
 
@@ -53,14 +44,14 @@ test "each of a night's friendships gets its story" {
   town = town_with_three_friendships()
   var report = Report()
   for pair in town.friendships.all { report.note_friendship(pair) }
-  text = unwrapped(report.to_edition(town, 1, []))
+  text = unwrapped(report.to_edition(town, 1, []).text)
   expect town.friendships.all.all(pair => text.count(headline_of(pair)) == 1)
   expect text.count("Operator Ann denies") == 1 and text.count("Operator Bob denies") == 2
 }
 
 test "the souvenir thanks the busiest operator first" {
   souvenir = Report().to_last_edition(town_with_three_friendships())
-  expect unwrapped(souvenir).contains(": Bob (2), Ann (1).")
+  expect unwrapped(souvenir.text).contains(": Bob (2), Ann (1).")
 }
 
 expect verdict(0) == "spotless"

@@ -1,16 +1,30 @@
 import ./bookings { Booking }
 import ./cast { Person }
-import ./helpers
+import ./helpers { helper_for, swaps_to_connect, unwrapped }
 import ./stories
 import ./wiring { Number }
 
-// Runs a command for Ann, and returns all that she has been sent.
-fn Office.send(edit self, command: Command) -> Text {
+// Runs a command for a player, and returns all that they have been sent.
+fn Office.carry_out(edit self, command: Command, name: Name = "Ann") -> Text {
   var tx = Tx.for_test()
-  @run(edit tx, "Ann", command)
-  @operators.take_output("Ann")
+  @run(edit tx, name, command)
+  @operators.take_output(name)
 }
 
+// The same, for a command as it's typed.
+fn Office.type_in(edit self, line: Str, name: Name = "Ann") -> Text {
+  @carry_out(commands.parse(line), name)
+}
+
+// Ann types these, and her replies are thrown away.
+fn Office.type_all(edit self, lines: [Str]) {
+  for line in lines { _ = @type_in(line) }
+}
+
+// With seed 1, this starts the call that makes Bram and Odile friends.
+fn Office.put_bram_through(edit self) { @type_all(["swap 231 232", "listen bram"]) }
+
+// Takes this many steps, and returns all that Ann has been sent.
 fn Office.pass(edit self, ticks: Int) -> Text {
   var tx = Tx.for_test()
   for _ in 0..ticks { @tick(edit tx) }
@@ -34,23 +48,20 @@ fn Office.collect_papers(edit self, ticks: Int) -> Text {
   papers
 }
 
-// Makes the swaps that send a number to a person.
 fn Office.connect(edit self, number: Number, to: Person) {
-  wiring = copy @town.exchange.wiring
-  line = wiring.route(@town.number_of(to))
-  for swap in wiring.swaps_to_send(number, line) { _ = @send(:swap(swap)) }
+  for swap in swaps_to_connect(@town, number, to) { _ = @carry_out(:swap(swap)) }
 }
 
 // Sends a caller to their helper, and listens until they get through. Returns the papers that come
 // out meanwhile.
 fn Office.mend(edit self, needer: Person) -> Text {
-  helper = helpers.helper_for(needer)
+  helper = helper_for(needer)
   @connect(@town.usual_number(needer), helper)
 
   var papers = ""
   for _ in 0..20 {
     if @town.friendships.helper_of(needer) is not none { break }
-    _ = @send(:listen(:person(needer)))
+    _ = @carry_out(:listen(:person(needer)))
     papers.add(@collect_papers(6))
   }
 
@@ -67,7 +78,7 @@ type Ticks = Int where 0 <= it <= 30
 
 fn Office.play(edit self, move: Move) -> Text {
   match move {
-    :command(command) => @send(command)
+    :command(command) => @carry_out(command)
     :wait(ticks) => @pass(ticks)
   }
 }
@@ -77,7 +88,7 @@ test "whatever players have done, the town can be finished" (seed: u64, moves: L
   for move in moves { expect office.play(move).lines().all(row => row.size < 80) }
 
   office.mend_every_trouble()
-  expect office.send(:paper).contains("Souvenir edition")
+  expect office.carry_out(:paper).contains("Souvenir edition")
 }
 
 // `first` says whose troubles are mended first, and how long the player rests after each.
@@ -91,7 +102,7 @@ test "each friendship's story is printed exactly once" (seed: u64, first: List<(
   for needer in Person.all { papers.add(office.mend(needer)) }
   papers.add(office.collect_papers(130))
 
-  printed = papers.words().list().join(" ")
+  printed = unwrapped(papers)
   for needer in Person.all {
     expect printed.count("{needer.title()}, who wanted") == 1
     expect printed.count(stories.about(needer.needs).headline) == 1
@@ -100,9 +111,8 @@ test "each friendship's story is printed exactly once" (seed: u64, first: List<(
 
 test "two friendships in one step each get their own count" {
   var office = office_with_ann(1)
-  for line in ["swap 231 232", "listen bram", "swap 1 3", "listen silas"] {
-    _ = office.type_in(line)
-  }
+  office.put_bram_through()
+  office.type_all(["swap 1 3", "listen silas"])
 
   expect not office.pass(5).contains("are friends")
   expect office.pass(1).lines().filter(row => row.starts_with("***")) == [
@@ -116,8 +126,8 @@ test "two friendships in one step each get their own count" {
 // Has these people all dial their helpers at once, and returns the counts that are then announced.
 fn Office.mend_together(edit self, needers: [Person]) -> List<Text> {
   for needer in needers {
-    @connect(@town.usual_number(needer), helpers.helper_for(needer))
-    _ = @send(:listen(:person(needer)))
+    @connect(@town.usual_number(needer), helper_for(needer))
+    _ = @carry_out(:listen(:person(needer)))
   }
 
   @pass(6).lines().filter_map(row => Text(try row.cut_text("crossed the wires. ").1))
@@ -138,36 +148,33 @@ test "a town's announcements count from 1 to 24, however its friendships fall to
     }
 
     expect counts == List.filled_by(24, at => "Troubles mended: {at + 1} of 24.")
-    _ = office.send(:again)
+    _ = office.carry_out(:again)
   }
 }
 
 test "a town can be started over once it's happy, and not before" {
   var office = office_with_ann(1)
-  expect office.send(:again)
+  expect office.carry_out(:again)
     .ends_with("Not while anyone still needs you. Troubles mended: 0 of 24.\n")
-  first_board = office.send(:board)
+  first_board = office.carry_out(:board)
 
   office.mend_every_trouble()
   expect office.pass(300).contains("for a chat with")
-  expect office.send(:paper).contains("Ann (24)")
+  expect office.carry_out(:paper).contains("Ann (24)")
 
-  _ = office.send(:listen(:person(:bram)))
-  expect office.send(:again).contains("their troubles are back")
-  expect office.send(:board) != first_board
-  expect office.send(:friends) == "Troubles mended: 0 of 24.\n"
-  expect office.send(:notes).starts_with("There are no leads")
+  _ = office.carry_out(:listen(:person(:bram)))
+  expect office.carry_out(:again).contains("their troubles are back")
+  expect office.carry_out(:board) != first_board
+  expect office.carry_out(:friends) == "Troubles mended: 0 of 24.\n"
+  expect office.carry_out(:notes).starts_with("There are no leads")
   expect office.pass(130).lines().all(row => row.starts_with("* ") or row.contains("Bugle"))
 }
-
-// Runs a command as it's typed.
-fn Office.type_in(edit self, line: Str) -> Text { @send(commands.parse(line)) }
 
 test "starting over is announced, and the souvenir counts the swaps" {
   var office = office_with_ann(1), tx = Tx.for_test()
   expect office.join(edit tx, "Bob")
   office.mend_every_trouble()
-  expect office.send(:paper).words().list().join(" ").contains("It took 72 swaps.")
+  expect office.unwrapped_paper().contains("It took 72 swaps.")
   _ = office.operators.take_output("Bob")
 
   _ = office.type_in("again")
@@ -180,7 +187,7 @@ test "starting over is announced, and the souvenir counts the swaps" {
 
 // Reads the board, and returns the name that it shows at each number.
 fn Office.read_board(edit self) -> Map<Text, Text> {
-  page = @send(:board)
+  page = @carry_out(:board)
   words = page.words().list()
   var names = Map<Text, Text>()
   for at, word in words {
@@ -214,8 +221,7 @@ test "a seed's first town has its own fixed layout" {
 
 test "a call waits where it was while nobody is signed in" {
   var office = office_with_ann(1), tx = Tx.for_test()
-  _ = office.type_in("swap 231 232")
-  _ = office.type_in("listen bram")
+  office.put_bram_through()
   _ = office.pass(4)
   so_far = office.type_in("listen bram")
 
@@ -228,7 +234,7 @@ test "a call waits where it was while nobody is signed in" {
 
 test "someone who rings their own number gets the busy tone, and the listener their lamps back" {
   var office = office_with_ann(1)
-  for line in ["swap 2 3", "swap 23 21", "swap 231 233"] { _ = office.type_in(line) }
+  office.type_all(["swap 2 3", "swap 23 21", "swap 231 233"])
   expect office.type_in("trace 231").ends_with("Bram the baker.\n")
 
   _ = office.type_in("listen bram")
@@ -248,28 +254,28 @@ test "what a late listener is told goes in the notebook" {
   var office = office_with_ann(1)
   _ = office.town.plug_in(:person(:ida))
   _ = office.pass(5)
-  expect office.send(:notes).starts_with("There are no leads")
+  expect office.carry_out(:notes).starts_with("There are no leads")
 
   _ = office.type_in("listen ida")
-  notes = office.send(:notes)
+  notes = office.carry_out(:notes)
   expect notes.contains("small eaters of books") and notes.contains("sonnets")
 }
 
 test "a talent leaves the notebook once it has helped" {
   var office = office_with_ann(1)
-  _ = office.send(:paper)
-  expect office.send(:notes).contains("Odile")
+  _ = office.carry_out(:paper)
+  expect office.carry_out(:notes).contains("Odile")
 
-  for line in ["swap 231 232", "listen bram"] { _ = office.type_in(line) }
+  office.put_bram_through()
   expect office.pass(6).contains("are friends")
-  expect office.send(:notes).starts_with("There are no leads")
+  expect office.carry_out(:notes).starts_with("There are no leads")
 }
 
 test "someone who has helped turns a caller down without a hint" {
   var office = office_with_ann(1)
-  for line in ["swap 231 232", "listen bram"] { _ = office.type_in(line) }
+  office.put_bram_through()
   _ = office.pass_until("are friends")
-  for line in ["swap 231 233", "listen otto"] { _ = office.type_in(line) }
+  office.type_all(["swap 231 233", "listen otto"])
   _ = office.pass(4)
   expect office.pass(1) == "  Odile:   You've got the wrong number, I'm afraid.\n"
   expect office.pass(1) == "  Otto:    Well, thank you for listening. Good night.\n  (click)\n"
@@ -277,7 +283,7 @@ test "someone who has helped turns a caller down without a hint" {
 
 test "someone who has helped nobody hints at their talent" {
   var office = office_with_ann(1)
-  for line in ["swap 232 233", "listen otto"] { _ = office.type_in(line) }
+  office.type_all(["swap 232 233", "listen otto"])
   _ = office.pass(4)
   expect office.pass(1) == """
       Odile:   You've got the wrong number, I'm afraid.
@@ -285,13 +291,13 @@ test "someone who has helped nobody hints at their talent" {
                gulls don't chat.
 
     """
-  expect office.send(:notes).contains("is up all night")
+  expect office.carry_out(:notes).contains("is up all night")
 }
 
 test "someone who helped in the last town hints again in a new one" {
   var office = office_with_ann(1)
   office.mend_every_trouble()
-  for line in ["again", "listen ida"] { _ = office.type_in(line) }
+  office.type_all(["again", "listen ida"])
   expect office.pass(6).contains("my notebook's full of sonnets")
 }
 
@@ -299,7 +305,7 @@ test "the small ad is from the person that an overheard caller needs" {
   var office = office_with_ann(1)
   _ = office.type_in("listen ida")
   expect office.pass(130).contains("The Bugle is out")
-  expect office.send(:paper).contains("SMALL ADS. Bram the baker has six kittens")
+  expect office.carry_out(:paper).contains("SMALL ADS. Bram the baker has six kittens")
 }
 
 test "the paper waits for the night's last call to end" {
@@ -309,23 +315,23 @@ test "the paper waits for the night's last call to end" {
 
   // Kit is the last to dial on this town's first night, and Jasper is the one he needs.
   expect office.pass(130).contains("Kit the chimney sweep and Jasper the tailor are friends")
-  paper = office.send(:paper)
+  paper = office.carry_out(:paper)
   expect paper.contains("after night 1") and paper.contains("SWEEP WEDS IN WHITE")
   expect paper.contains("Of 24 calls")
 }
 
 test "the paper waits for calls that were all prompted at once" {
   var office = office_with_ann(1)
-  for person in Person.all { _ = office.send(:listen(:person(person))) }
+  for person in Person.all { _ = office.carry_out(:listen(:person(person))) }
   expect office.pass(12).contains("The Bugle is out")
-  expect office.send(:paper).contains("Of 24 calls")
+  expect office.carry_out(:paper).contains("Of 24 calls")
 }
 
 test "the souvenir tells the story of the last friendship" {
   var office = office_with_ann(1)
   office.mend_every_trouble()
   expect office.town.friendships.all.last() == Friendship { needer: :wilf, helper: :kit }
-  expect office.send(:paper).words().list().join(" ").contains("Wilf the fire chief, who wanted")
+  expect office.unwrapped_paper().contains("Wilf the fire chief, who wanted")
 }
 
 test "the souvenir begins by saying that every trouble is mended" {
@@ -338,7 +344,9 @@ test "the souvenir begins by saying that every trouble is mended" {
 // Bram and Odile are friends, two needs have been overheard, and the second night has begun.
 fn office_with_leads() -> Office {
   var office = office_with_ann(1)
-  for line in ["swap 231 232", "listen bram", "listen ida", "listen kit"] {
+  office.put_bram_through()
+  _ = office.pass(6)
+  for line in ["listen ida", "listen kit"] {
     _ = office.type_in(line)
     _ = office.pass(6)
   }
@@ -351,14 +359,15 @@ test "try says what the swap then says" (moves: List<Move>, swap: Swap) {
   var office = office_with_leads()
   for move in moves { _ = office.play(move) }
 
-  foretold = office.send(:try_swap(swap)).replace("would move", "moves").replace("would", "will")
-  expect "Suppose you" + office.send(:swap(swap)).trim_prefix("You") == foretold
+  foretold =
+    office.carry_out(:try_swap(swap)).replace("would move", "moves").replace("would", "will")
+  expect "Suppose you" + office.carry_out(:swap(swap)).trim_prefix("You") == foretold
 }
 
 test "a game goes the same way with a try before each move" (moves: List<(Swap, Move)>) {
   var plain = office_with_leads(), wary = office_with_leads()
   for (swap, move) in moves {
-    _ = wary.send(:try_swap(swap))
+    _ = wary.carry_out(:try_swap(swap))
     expect wary.play(move) == plain.play(move)
   }
 
@@ -378,19 +387,19 @@ fn Office.pass_until(edit self, news: Str) -> Text {
   panic("Ann was never told: {news}")
 }
 
-fn Office.unwrapped_paper(edit self) -> Text { @send(:paper).words().list().join(" ") }
+fn Office.unwrapped_paper(edit self) -> Text { unwrapped(@carry_out(:paper)) }
 
 // It's the dawn after night 1, in which Bram and Odile became friends.
 fn office_with_booking() -> Office {
   var office = office_with_ann(1)
-  for line in ["swap 231 232", "listen bram"] { _ = office.type_in(line) }
+  office.put_bram_through()
   _ = office.pass_until("The Bugle is out")
   office
 }
 
 test "the first booking is made at the dawn after the first friendship" {
   var office = office_with_ann(1)
-  for line in ["swap 231 232", "listen bram"] { _ = office.type_in(line) }
+  office.put_bram_through()
   _ = office.pass_until("are friends")
   expect office.type_in("bookings") == "No booking is waiting. Complaints: 0.\n"
 
@@ -459,7 +468,7 @@ test "a swap just after midnight breaks nothing" {
 test "a booked call that makes a friendship is still a complaint" {
   var office = office_in_hush(), tx = Tx.for_test()
   expect office.join(edit tx, "Bob")
-  for line in ["swap 1 2", "swap 231 232"] { office.run(edit tx, "Bob", commands.parse(line)) }
+  for line in ["swap 1 2", "swap 231 232"] { _ = office.type_in(line, "Bob") }
   expect office.pass_until("The Bugle is out").contains("""
     Midnight. Bookings kept: 0 of 1. Complaints: 1.
     * Bram the baker dials 231 for Odile, but gets Ida.
@@ -488,12 +497,12 @@ test "listening prompts no call from the hush until the paper" {
 test "a kept booking earns a second small ad, and reading the paper notes both" {
   var office = office_in_hush()
   _ = office.pass_until("The Bugle is out")
-  expect not office.send(:notes).contains("Amos")
+  expect not office.carry_out(:notes).contains("Amos")
 
   paper = office.unwrapped_paper()
   expect paper.contains("BOOKINGS. Bram to Odile at 231 was kept. Complaints: 0.")
   expect paper.count("SMALL ADS") == 2
-  notes = office.send(:notes)
+  notes = office.carry_out(:notes)
   for talent in ["dreams in Portuguese", "has six kittens"] {
     expect paper.contains(talent) and notes.contains(talent)
   }
@@ -638,17 +647,10 @@ test "a booked call can mend the last trouble, and the souvenir counts it as bro
 const one_step_away = "You're ready. Midnight is 1 step away.\n"
 const kept_news = "Midnight. Bookings kept: 1 of 1. Complaints: 0.\n"
 
-// Runs a command for Bob, and returns all that he has been sent.
-fn Office.bob_types(edit self, line: Str) -> Text {
-  var tx = Tx.for_test()
-  @run(edit tx, "Bob", commands.parse(line))
-  @operators.take_output("Bob")
-}
-
 fn Office.seat_quiet_bob(edit self) {
   var tx = Tx.for_test()
   expect @join(edit tx, "Bob")
-  _ = @bob_types("quiet")
+  _ = @type_in("quiet", "Bob")
   _ = @operators.take_output("Ann")
 }
 
@@ -683,8 +685,8 @@ test "ready is accepted when a booking is wrongly wired" {
 test "a swap still counts after ready, and can undo the one before it" {
   var office = office_in_hush()
   office.seat_quiet_bob()
-  for line in ["swap 1 2", "ready"] { _ = office.type_in(line) }
-  _ = office.bob_types("swap 2 1")
+  office.type_all(["swap 1 2", "ready"])
+  _ = office.type_in("swap 2 1", "Bob")
   expect office.pass(1) == "Operator Bob crosses 2 and 1.\n{kept_news}"
   expect office.town.plug_in(:person(:bram))?.credit_when_dialed == "Ann"
 }
@@ -694,7 +696,7 @@ test "a second ready isn't announced, and there's one midnight, one booked call 
   office.seat_quiet_bob()
   _ = office.type_in("ready")
   _ = office.operators.take_output("Bob")
-  expect office.bob_types("ready") == one_step_away
+  expect office.type_in("ready", "Bob") == one_step_away
   expect office.pass(6) == "{kept_news}* Bram the baker dials 231 for a chat with Odile.\n"
 
   later = office.pass(30)
@@ -706,7 +708,7 @@ test "a ready in the last step of a full hush isn't announced" {
   var office = office_in_hush()
   _ = office.pass(19)
   office.seat_quiet_bob()
-  expect office.bob_types("ready") == one_step_away
+  expect office.type_in("ready", "Bob") == one_step_away
   expect office.pass(1) == kept_news
 }
 
@@ -719,7 +721,7 @@ fn Office.expect_ready_refused(edit self) {
 test "outside the hush, ready is refused, and isn't announced or remembered" {
   var office = office_with_ann(1)
   office.seat_quiet_bob()
-  for line in ["swap 231 232", "listen bram"] { _ = office.type_in(line) }
+  office.put_bram_through()
   office.expect_ready_refused()
   _ = office.pass_until("The Bugle is out")
   office.expect_ready_refused()
@@ -743,7 +745,7 @@ test "ready gives the true count when midnight has to wait for the friend's own 
   expect office.pass(1).contains("A hush falls")
 
   office.seat_quiet_bob()
-  expect office.bob_types("ready") == "You're ready. Midnight is 3 steps away.\n"
+  expect office.type_in("ready", "Bob") == "You're ready. Midnight is 3 steps away.\n"
   expect office.pass(1).starts_with("Operator Bob is ready. Midnight is 3 steps away.\n")
   expect office.type_in("ready") == "You're ready. Midnight is 2 steps away.\n"
   expect not office.operators.has_output("Bob")
@@ -756,7 +758,7 @@ test "ready waits for a call that's still being dialed to a booked caller" {
   var office = office_with_booking()
   _ = office.pass_until("* Nell")
   _ = office.pass(2)
-  for line in ["swap 33 31", "swap 333 332", "listen ida"] { _ = office.type_in(line) }
+  office.type_all(["swap 33 31", "swap 333 332", "listen ida"])
   expect office.pass(1).contains("A hush falls")
 
   expect office.type_in("ready") == "You're ready. Midnight is 5 steps away.\n"

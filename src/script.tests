@@ -1,4 +1,4 @@
-import ./helpers
+import ./helpers { connect, helper_for, unwrapped }
 import ./town { Errand, Town }
 
 fn transcript(
@@ -44,7 +44,7 @@ test "nobody answers a call that gets the busy tone" {
 
 // Whose hints are in these passages.
 fn hinters_in(passages: [Passage]) -> List<Person> {
-  heard = passages.map(passage => passage.text.words().list().join(" ")).join(" ")
+  heard = passages.map(passage => unwrapped(passage.text)).join(" ")
   hinters = Person.all.filter(person => heard.contains(stories.about(person.offers).aside))
   for person in Person.all {
     expect passages.any(passage => passage.clue == :offer(person)) == hinters.has(person)
@@ -80,9 +80,7 @@ test "a hint is heard exactly when someone who has helped nobody turns a caller 
 ) {
   var town = Town(seed), have_helped = Set<Person>()
   for (caller, answerer, steps) in calls {
-    wiring = copy town.exchange.wiring
-    line = wiring.route(town.number_of(answerer else helpers.helper_for(caller)))
-    for swap in wiring.swaps_to_send(town.usual_number(caller), line) { town.swap(swap, "Ann") }
+    connect(edit town, town.usual_number(caller), answerer else helper_for(caller))
     _ = town.plug_in(:person(caller))
     expect_true_hints(edit town, edit have_helped, steps)
   }

@@ -1,3 +1,5 @@
+import ./helpers { connect, introduce, swaps_to_connect }
+
 // Returns each call that's dialed from now until the morning.
 fn Town.calls_until_morning(edit self) -> List<Scene> {
   var dialed = List<Scene>()
@@ -72,12 +74,6 @@ test "people go on dialing the same number after it's been redirected" {
   expect "{call.number}" == "231" and call.answerer == :person(:odile)
 }
 
-fn Town.send(edit self, number: Number, to: Person) {
-  for swap in @exchange.wiring.swaps_to_send(number, @homes.line_of(:person(to))) {
-    @swap(swap, "Ann")
-  }
-}
-
 // Has an idle person make their call, and returns its last moment.
 fn Town.finish_call(edit self, caller: Person) -> Scene {
   _ = @start_call(caller)
@@ -91,27 +87,22 @@ fn Town.finish_call(edit self, caller: Person) -> Scene {
 test "a call makes a friendship whichever end is in need" {
   (caller, answerer) = each((Person.bram, Person.odile), (Person.odile, Person.bram))
   var town = Town(1)
-  town.send(town.usual_number(caller), answerer)
+  connect(edit town, town.usual_number(caller), answerer)
   _ = town.finish_call(caller)
   expect town.friendships.all == [Friendship { needer: :bram, helper: :odile }]
 }
 
 test "the right person's busy tone makes no friendship" {
   var town = Town(1)
-  town.send(town.usual_number(:bram), :odile)
+  connect(edit town, town.usual_number(:bram), :odile)
   _ = town.plug_in(:person(:odile))
   expect town.finish_call(:bram).stage is :busy(_)
   expect town.friendships.all.is_empty()
 }
 
-fn Town.introduce(edit self, needer: Person, helper: Person) {
-  @send(@usual_number(needer), helper)
-  while @friendships.helper_of(needer) is none { _ = @tick() }
-}
-
 test "a friend dials the number that they took down, and finds the new one after a miss" {
   var town = Town(1)
-  town.introduce(:bram, :odile)
+  introduce(edit town, :bram, :odile)
   first = town.finish_call(:bram)
   expect first.errand == :chat(:odile) and "{first.number}" == "231" and not first.is_astray()
 
@@ -126,7 +117,7 @@ test "a friend dials the number that they took down, and finds the new one after
 
 test "a swap during a chat isn't noticed until the next call goes astray" {
   var town = Town(1)
-  town.introduce(:bram, :odile)
+  introduce(edit town, :bram, :odile)
   _ = town.plug_in(:person(:bram))
   town.swap(Swap { at: :main, one: 2, other: 3 }, "Ann")
   while town.call_with(:person(:bram)) is not none { _ = town.tick() }
@@ -135,24 +126,24 @@ test "a swap during a chat isn't noticed until the next call goes astray" {
 
 test "a friend whose call strays to a busy line finds the new number too" {
   var town = Town(1)
-  town.introduce(:bram, :odile)
-  town.send(town.number_of(:odile), :bram)
+  introduce(edit town, :bram, :odile)
+  connect(edit town, town.number_of(:odile), :bram)
   expect town.finish_call(:bram).stage is :busy(_)
   expect town.finish_call(:bram).answerer == :person(:odile)
 }
 
 test "a friend's call that goes astray can make another friendship" {
   var town = Town(1)
-  town.introduce(:bram, :odile)
-  town.send(town.number_of(:odile), :ida)
+  introduce(edit town, :bram, :odile)
+  connect(edit town, town.number_of(:odile), :ida)
   expect town.finish_call(:bram).friendship == Friendship { needer: :ida, helper: :bram }
   expect town.friendships.friends_of(:bram) == [:odile, :ida]
 }
 
 test "someone with two friends rings each of them" {
   var town = Town(1)
-  town.introduce(:bram, :odile)
-  town.introduce(:ida, :bram)
+  introduce(edit town, :bram, :odile)
+  introduce(edit town, :ida, :bram)
   var errands = Set<Errand>()
   for _ in 0..10 {
     for scene in town.calls_until_morning() {
@@ -223,7 +214,7 @@ test "a new town has no swap to undo" {
 // Bram takes down 132 for Odile during Bob's swap. Cy undoes it, so 132 reaches Ida, who needs him.
 fn town_with_undone_number() -> Town {
   var town = Town(1)
-  town.introduce(:bram, :odile)
+  introduce(edit town, :bram, :odile)
   town.swap(Swap { at: :street(2, 3), one: 1, other: 2 }, "Ann")
   town.swap(Swap { at: :main, one: 1, other: 2 }, "Bob")
   expect town.finish_call(:bram).is_astray()
@@ -261,7 +252,7 @@ fn Town.tick_until(edit self, is_awaited: fn(Event) -> Bool) {
 
 test "a booked number that has lost its credit goes by the credit that it had at dawn" {
   var town = Town(1)
-  town.introduce(:bram, :odile)
+  introduce(edit town, :bram, :odile)
   town.swap(Swap { at: :street(2, 3), one: 1, other: 2 }, "Ann")
   town.swap(Swap { at: :main, one: 1, other: 2 }, "Bob")
   town.tick_until(event => event is :hush)
@@ -274,7 +265,7 @@ test "a booked number that has lost its credit goes by the credit that it had at
 
 test "a booked number stays as it was when its caller learns a newer one" {
   var town = Town(1)
-  town.introduce(:bram, :odile)
+  introduce(edit town, :bram, :odile)
   town.tick_until(event => event is :morning(_))
   town.swap(Swap { at: :main, one: 2, other: 3 }, "Ann")
   town.tick_until(event => event is :midnight(_))
@@ -285,7 +276,7 @@ test "a booked number stays as it was when its caller learns a newer one" {
 // Bram has booked a call to Odile. The next step ends `last`'s call, and brings the hush.
 fn town_before_hush(last: Person) -> Town {
   var town = Town(1)
-  town.introduce(:bram, :odile)
+  introduce(edit town, :bram, :odile)
   town.tick_until(event => event is :morning(_))
   town.yet_to_call.sort_by(person => person == last)
   town.tick_until(event => event is :call(scene) and scene.caller == last)
@@ -308,9 +299,9 @@ test "calls that are under way at a full hush finish before midnight" {
 // The hush has just fallen, with the first digit of this call dialed, and the booking well wired.
 fn town_hushed_during_call(caller: Person, answerer: Person) -> Town {
   var town = town_before_hush(last: :jasper)
-  town.send(town.usual_number(caller), answerer)
+  connect(edit town, town.usual_number(caller), answerer)
   expect town.plug_in(:person(caller))?.answerer == :person(answerer)
-  town.send(town.bookings[0].number(), :odile)
+  connect(edit town, town.bookings[0].number(), :odile)
   expect town.tick().has(:hush)
   town
 }
@@ -343,7 +334,7 @@ test "a booked caller who has answered a call finishes it before an early midnig
 
 test "a call carries on through an early midnight, and the morning waits for it" {
   var town = town_hushed_during_call(:nell, :rosa)
-  town.send(town.bookings[0].number(), :rosa)
+  connect(edit town, town.bookings[0].number(), :rosa)
   town.cut_hush_short()
   town.tick_until(event => event is :call(scene) and scene.stage is :busy(_))
   expect town.hour is :after_midnight and town.complaints == 1
@@ -581,8 +572,7 @@ fn Model.play(edit self, edit town: Town, move: Move, operator: Str) {
       @play(edit town, :swap(if is_reversed { reversed } else { swap }), operator)
     }
     :send_to_helper(at) => {
-      line = town.homes.line_of(:person(regulars[at + 1]))
-      for swap in town.exchange.wiring.swaps_to_send(town.usual_number(regulars[at]), line) {
+      for swap in swaps_to_connect(town, town.usual_number(regulars[at]), regulars[at + 1]) {
         @play(edit town, :swap(swap), operator)
       }
     }
@@ -665,13 +655,13 @@ fn Town.steps_to_hush(self) -> Int {
 // The hush has just fallen, on the night after Odile helped Bram, and Greta helped Felix.
 fn town_hushed_during(seed: u64, calls: [LateCall]) -> Town {
   var town = Town(seed)
-  town.introduce(:bram, :odile)
-  town.introduce(:felix, :greta)
+  introduce(edit town, :bram, :odile)
+  introduce(edit town, :felix, :greta)
   town.tick_until(event => event is :morning(_))
   for steps_left in reverse 1..=town.steps_to_hush() {
     for LateCall { caller, answerer, steps_early } in calls {
       if steps_early != steps_left { continue }
-      town.send(town.usual_number(caller), booked_people[answerer])
+      connect(edit town, town.usual_number(caller), booked_people[answerer])
       _ = town.plug_in(:person(caller))
     }
 
