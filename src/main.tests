@@ -5,6 +5,8 @@ import ./helpers { unwrapped }
 
 with scenarios
 
+// ## Helpers
+
 fn with_server(scenario: fn()) {
   scenarios.run(main, settings: ["--listen", "127.0.0.1:8090", "--seed", "1"], scenario)
 }
@@ -16,13 +18,12 @@ fn type_in(connection: Str, line: Str) -> Text {
 
 fn receive(connection: Str) -> Text { write_bytes(connection, "", 100ms).bytes().utf8_lossy() }
 
-// Signs in, and returns the welcome. The connection is named after its player.
-fn welcome_for(name: Str) -> Text {
-  expect receive(name).contains("What's your name")
-  type_in(name, name)
+// Returns all that the player is sent, up to this news.
+fn wait_for(name: Str, news: Str) -> Text {
+  told = write_bytes_until(name, "", 5m, heard => heard.bytes().contains(news)).bytes().utf8_lossy()
+  expect told.contains(news)
+  told
 }
-
-fn sign_in(name: Str) { expect welcome_for(name).starts_with("Good evening") }
 
 // Returns all that the player hears until the call ends.
 fn hear_out(name: Str, typed: Str) -> Text {
@@ -33,27 +34,39 @@ fn hear_out(name: Str, typed: Str) -> Text {
   reply.bytes().utf8_lossy()
 }
 
-test "a player traces a number, is forgiven a slip, and quits" {
-  with_server(() => {
-    sign_in("ann")
-    expect type_in("ann", "trace 213")
-      == "213 goes through Old Town to 3 Market Row: Kit the chimney sweep.\n"
-    expect type_in("ann", "\ntrase 213") == "That isn't a command. Type: help\n"
-
-    reply = write_bytes("ann", "quit\r\n", 1s)
-    expect reply.bytes() == "Good night, Operator Ann.\n" and reply.is_closed()
-  })
+// Signs in, and returns the welcome. The connection is named after its player.
+fn welcome_for(name: Str) -> Text {
+  expect receive(name).contains("What's your name")
+  type_in(name, name)
 }
 
-test "one player's swap is announced, and redirects the numbers for everyone" {
+fn sign_in(name: Str) { expect welcome_for(name).starts_with("Good evening") }
+
+// Signs Ann and Bob in, and has each line typed by its player.
+fn take_turns(turns: [(Str, Str)]) {
+  sign_in("ann")
+  sign_in("bob")
+  for (name, line) in turns { _ = type_in(name, line) }
+}
+
+// Bram and Odile become friends in night 1, and the hush of night 2 falls. Bob's lamps are off.
+fn play_until_hush() {
+  take_turns([("bob", "quiet"), ("ann", "swap 231 232"), ("ann", "listen bram")])
+  for name in ["ann", "bob"] { _ = wait_for(name, "The Bugle is out") }
+  for name in ["ann", "bob"] { _ = wait_for(name, "Midnight is 20 steps away") }
+}
+
+// ## Signing in and leaving
+
+test "a name that's on duty is refused in any case, and the caller can give another" {
   with_server(() => {
     sign_in("ann")
-    sign_in("bob")
-    expect receive("ann") == "Operator Bob pulls up a stool.\n"
-    expect type_in("ann", "swap 2 3") == "You cross 2 and 3. That moves 18 numbers.\n"
-    expect receive("bob") == "Operator Ann crosses 2 and 3.\n"
-    expect type_in("bob", "trace 213")
-      == "213 goes through Hillside to 3 Orchard Rise: Bram the baker.\n"
+    _ = receive("second")
+    expect type_in("second", "ANN")
+      == "Operator Ann is already on duty. What else do they call you?\n"
+    expect type_in("second", "abe").starts_with("Good evening, Operator Abe.")
+    expect receive("ann") == "Operator Abe pulls up a stool.\n"
+    expect type_in("ann", "who") == "On duty: Abe, Ann.\n"
   })
 }
 
@@ -87,6 +100,100 @@ test "a dropped connection frees its name" {
     sign_in("ann")
   })
 }
+
+// ## Commands and help
+
+test "a player traces a number, is forgiven a slip, and quits" {
+  with_server(() => {
+    sign_in("ann")
+    expect type_in("ann", "trace 213")
+      == "213 goes through Old Town to 3 Market Row: Kit the chimney sweep.\n"
+    expect type_in("ann", "\ntrase 213") == "That isn't a command. Type: help\n"
+
+    reply = write_bytes("ann", "quit\r\n", 1s)
+    expect reply.bytes() == "Good night, Operator Ann.\n" and reply.is_closed()
+  })
+}
+
+test "there are other ways to ask for help, and each mistake gets its own advice" {
+  with_server(() => {
+    sign_in("ann")
+    help = type_in("ann", "help")
+    for line in ["?", "help swap"] { expect type_in("ann", line) == help }
+    expect type_in("ann", "listen zed")
+      == "Listen to whom? Give a name from the board, as in: listen bram\n"
+    expect type_in("ann", "trace 214")
+      == "A number has three digits from 1 to 3, as in: trace 213\n"
+    expect type_in("ann", "swap 12 12") == "That's the same contact twice.\n"
+  })
+}
+
+test "the help fits a terminal, and explains booked calls" {
+  with_server(() => {
+    sign_in("ann")
+    help = type_in("ann", "help")
+    expect help.lines().all(row => row.size < 80)
+    expect help.contains(each("try A B", "bookings", "hush", "Midnight", "complaint", "inspector"))
+    expect help.contains("ready         cut the hush short")
+  })
+}
+
+test "the example in the help works" {
+  with_server(() => {
+    sign_in("ann")
+    expect type_in("ann", "help")
+      .contains("swap 1 2 (now at 232), swap 23 21 (at 212), swap 212 213")
+    (_, wanted) = type_in("ann", "trace 132").cut(':')
+    _ = type_in("ann", "swap 1 2\nswap 23 21\nswap 212 213")
+    expect type_in("ann", "trace 213").ends_with(wanted else panic("132 wasn't traced"))
+  })
+}
+
+// ## Swaps
+
+test "one player's swap is announced, and redirects the numbers for everyone" {
+  with_server(() => {
+    sign_in("ann")
+    sign_in("bob")
+    expect receive("ann") == "Operator Bob pulls up a stool.\n"
+    expect type_in("ann", "swap 2 3") == "You cross 2 and 3. That moves 18 numbers.\n"
+    expect receive("bob") == "Operator Ann crosses 2 and 3.\n"
+    expect type_in("bob", "trace 213")
+      == "213 goes through Hillside to 3 Orchard Rise: Bram the baker.\n"
+  })
+}
+
+test "swaps that are made at once all take effect, in the order that they're announced" {
+  with_server(() => {
+    swaps = [("ann", "1 2"), ("bob", "2 3"), ("cy", "11 13")]
+    for (name, _) in swaps { sign_in(name) }
+    sign_in("di")
+    straight = type_in("di", "board")
+    _ = simulate(only: [], () => tasks.map(swaps, ((name, pair)) => type_in(name, "swap {pair}")))
+
+    // Each swap undoes itself, so making them again in reverse straightens the wires.
+    announced = receive("di").lines().map(row => Text(row))
+    expect announced.size == 3
+    for row in announced.reversed() {
+      [_, _, "crosses", one, "and", other] =
+        row.trim_suffix(".").words().list() else panic("not a swap")
+      _ = type_in("di", "swap {one} {other}")
+    }
+
+    expect type_in("di", "board") == straight
+  })
+}
+
+test "a call that's being dialed ignores a swap, and the next call follows it" {
+  with_server(() => {
+    sign_in("ann")
+    heard = hear_out("ann", "listen bram\nswap 231 233\n")
+    expect heard.contains("You cross 231 and 233.") and heard.contains("ringing the weather line")
+    expect hear_out("ann", "listen bram\n").contains("Oh! I wanted the weather line.")
+  })
+}
+
+// ## Lamps and listening
 
 test "lamps show the town's calls, except to a player who asks for quiet" {
   with_server(() => {
@@ -140,14 +247,58 @@ test "a listener hears a call from the first digit, even if they plug in late" {
   })
 }
 
-test "a call that's being dialed ignores a swap, and the next call follows it" {
+test "a listener who moves to another call hears and notes no more of the first" {
   with_server(() => {
     sign_in("ann")
-    heard = hear_out("ann", "listen bram\nswap 231 233\n")
-    expect heard.contains("You cross 231 and 233.") and heard.contains("ringing the weather line")
-    expect hear_out("ann", "listen bram\n").contains("Oh! I wanted the weather line.")
+    _ = type_in("ann", "quiet\nlisten bram")
+    _ = wait_for("ann", "Here is the forecast")
+    expect hear_out("ann", "listen ida\n") == idas_call
+    expect type_in("ann", "notes") == """
+      IN NEED  DIALS  GETS  WANTS
+      Ida      332    Ned   a guard against small eaters of books
+
+      OF USE  IS AT  TALENT
+      Ned     332    fills notebooks with sonnets
+
+      """
   })
 }
+
+test "a recording can be listened to once it has answered, and not before" {
+  with_server(() => {
+    take_turns([("bob", "quiet"), ("ann", "listen bram")])
+    expect type_in("bob", "listen weather")
+      == "Nobody is calling the weather line, and a recording makes no calls.\n"
+
+    _ = wait_for("ann", "ringing the weather line")
+    expect hear_out("bob", "listen weather\n") == """
+      Bram the baker lifts the receiver and dials 231.
+        2 ... Old Town
+        3 ... Pudding Court
+        1 ... ringing the weather line
+        Weather: Here is the forecast for Muddlecombe and the bay.
+        Bram:    It's just me and the dough at three in the morning. I only want to
+                 hear a voice.
+        Weather: ...turning cold and lonely inland, with no change expected before
+                 dawn.
+        Bram:    Well, thank you for listening. Good night.
+        (click)
+
+      """
+  })
+}
+
+test "players who plug in at once share one call" {
+  with_server(() => {
+    names = ["ann", "bob", "cy"]
+    for name in names { sign_in(name) }
+    for name in names { _ = receive(name) }
+    heard = simulate(only: [], () => tasks.map(names, name => hear_out(name, "listen bram\n")))
+    expect heard[0].contains("ringing the weather line") and heard.all(text => text == heard[0])
+  })
+}
+
+// ## Friendships and their credit
 
 test "two players' swaps bring the baker to the lighthouse keeper" {
   with_server(() => {
@@ -168,11 +319,17 @@ test "two players' swaps bring the baker to the lighthouse keeper" {
   })
 }
 
-// Signs Ann and Bob in, and has each line typed by its player.
-fn take_turns(turns: [(Str, Str)]) {
-  sign_in("ann")
-  sign_in("bob")
-  for (name, line) in turns { _ = type_in(name, line) }
+test "a swap during their first call gives a new friend a number that was never dialed" {
+  with_server(() => {
+    sign_in("ann")
+    _ = type_in("ann", "swap 231 232")
+    _ = write_bytes_until("ann", "listen bram\n", 30s, heard => heard.bytes().contains("ringing"))
+    expect hear_out("ann", "swap 1 2\n").contains("are friends!")
+
+    heard = hear_out("ann", "listen bram\n")
+    expect heard.starts_with("Bram the baker lifts the receiver and dials 131.\n")
+    expect heard.contains("ringing Odile")
+  })
 }
 
 // Hears Bram's call out, and checks who is named for his friendship with Odile in the news, the
@@ -251,18 +408,7 @@ test "a call keeps its credit when the swap that sent it is undone" {
   })
 }
 
-test "a swap during their first call gives a new friend a number that was never dialed" {
-  with_server(() => {
-    sign_in("ann")
-    _ = type_in("ann", "swap 231 232")
-    _ = write_bytes_until("ann", "listen bram\n", 30s, heard => heard.bytes().contains("ringing"))
-    expect hear_out("ann", "swap 1 2\n").contains("are friends!")
-
-    heard = hear_out("ann", "listen bram\n")
-    expect heard.starts_with("Bram the baker lifts the receiver and dials 131.\n")
-    expect heard.contains("ringing Odile")
-  })
-}
+// ## The notebook and the paper
 
 test "the notebook has what was overheard, follows the wiring, and drops what's settled" {
   with_server(() => {
@@ -292,6 +438,42 @@ test "the notebook has what was overheard, follows the wiring, and drops what's 
 
     expect hear_out("ann", "listen nell\n").contains("are friends")
     expect not type_in("ann", "notes").contains("Nell")
+  })
+}
+
+test "a call to a friend that goes astray gives away a talent, and no need" {
+  with_server(() => {
+    sign_in("ann")
+    expect hear_out("ann", "swap 231 232\nlisten bram\n").contains("are friends!")
+    heard = hear_out("ann", "swap 1 2\nlisten bram\n")
+    expect heard.ends_with("""
+        Una:     It's those operators again.
+                 Forgive the chattering teeth. I do the bay and back each dawn, in
+                 all weathers.
+        Bram:    I'll ask around for the new number. Good night!
+        (click)
+
+      """)
+    expect type_in("ann", "notes") == """
+      OF USE  IS AT  TALENT
+      Una     231    crosses the bay each dawn, without a boat
+
+      """
+  })
+}
+
+test "a recording answers a stray plea with its message, and has no talent to note" {
+  with_server(() => {
+    sign_in("ann")
+    expect hear_out("ann", "swap 231 233\nlisten otto\n").contains("""
+        Weather: ...rain at first, and then more of it, becoming personal by
+                 Thursday.
+      """)
+    expect type_in("ann", "notes") == """
+      IN NEED  DIALS  GETS     WANTS
+      Otto     233    Weather  a dinner that can't be burned
+
+      """
   })
 }
 
@@ -345,18 +527,17 @@ test "the paper reports the night's results, and its small ad is a lead" {
   })
 }
 
-// Returns all that the player is sent, up to this news.
-fn wait_for(name: Str, news: Str) -> Text {
-  told = write_bytes_until(name, "", 5m, heard => heard.bytes().contains(news)).bytes().utf8_lossy()
-  expect told.contains(news)
-  told
-}
+// ## Bookings, the hush and midnight
 
-// Bram and Odile become friends in night 1, and the hush of night 2 falls. Bob's lamps are off.
-fn play_until_hush() {
-  take_turns([("bob", "quiet"), ("ann", "swap 231 232"), ("ann", "listen bram")])
-  for name in ["ann", "bob"] { _ = wait_for(name, "The Bugle is out") }
-  for name in ["ann", "bob"] { _ = wait_for(name, "Midnight is 20 steps away") }
+test "bookings counts the last caller of the night as one person" {
+  with_server(() => {
+    sign_in("ann")
+    _ = type_in("ann", "swap 231 232\nlisten bram")
+    _ = wait_for("ann", "The Bugle is out")
+    _ = wait_for("ann", "* Nell")
+    expect type_in("ann", "bookings")
+      .ends_with("Before the hush and midnight: 1 person yet to call. Complaints: 0.\n")
+  })
 }
 
 test "a try in the hush foretells a broken booking, and breaks nothing" {
@@ -470,6 +651,8 @@ test "nothing that players do in the hush, but ready, changes how far off midnig
   })
 }
 
+// ## Signing in during the hush
+
 const welcome_ending = "Try these:  listen bram   paper   notes   board   help\n"
 
 test "someone who signs in during the hush is told of it, in time to put the wires right" {
@@ -509,57 +692,7 @@ test "the welcome has no warning before the hush, or between midnight and the pa
   })
 }
 
-test "the help fits a terminal, and explains booked calls" {
-  with_server(() => {
-    sign_in("ann")
-    help = type_in("ann", "help")
-    expect help.lines().all(row => row.size < 80)
-    expect help.contains(each("try A B", "bookings", "hush", "Midnight", "complaint", "inspector"))
-    expect help.contains("ready         cut the hush short")
-  })
-}
-
-test "the example in the help works" {
-  with_server(() => {
-    sign_in("ann")
-    expect type_in("ann", "help")
-      .contains("swap 1 2 (now at 232), swap 23 21 (at 212), swap 212 213")
-    (_, wanted) = type_in("ann", "trace 132").cut(':')
-    _ = type_in("ann", "swap 1 2\nswap 23 21\nswap 212 213")
-    expect type_in("ann", "trace 213").ends_with(wanted else panic("132 wasn't traced"))
-  })
-}
-
-test "players who plug in at once share one call" {
-  with_server(() => {
-    names = ["ann", "bob", "cy"]
-    for name in names { sign_in(name) }
-    for name in names { _ = receive(name) }
-    heard = simulate(only: [], () => tasks.map(names, name => hear_out(name, "listen bram\n")))
-    expect heard[0].contains("ringing the weather line") and heard.all(text => text == heard[0])
-  })
-}
-
-test "swaps that are made at once all take effect, in the order that they're announced" {
-  with_server(() => {
-    swaps = [("ann", "1 2"), ("bob", "2 3"), ("cy", "11 13")]
-    for (name, _) in swaps { sign_in(name) }
-    sign_in("di")
-    straight = type_in("di", "board")
-    _ = simulate(only: [], () => tasks.map(swaps, ((name, pair)) => type_in(name, "swap {pair}")))
-
-    // Each swap undoes itself, so making them again in reverse straightens the wires.
-    announced = receive("di").lines().map(row => Text(row))
-    expect announced.size == 3
-    for row in announced.reversed() {
-      [_, _, "crosses", one, "and", other] =
-        row.trim_suffix(".").words().list() else panic("not a swap")
-      _ = type_in("di", "swap {one} {other}")
-    }
-
-    expect type_in("di", "board") == straight
-  })
-}
+// ## Limits and shutting down
 
 test "a line that's too long ends only that player's connection" {
   with_server(() => {
@@ -628,118 +761,5 @@ test "a shutdown doesn't wait for an idle player" {
     expect since.exit_codes() == [0]
     expect checkpoint().at - since.at < 1000
     expect receive("ann") == "The exchange is closing. Good night.\n"
-  })
-}
-
-test "a name that's on duty is refused in any case, and the caller can give another" {
-  with_server(() => {
-    sign_in("ann")
-    _ = receive("second")
-    expect type_in("second", "ANN")
-      == "Operator Ann is already on duty. What else do they call you?\n"
-    expect type_in("second", "abe").starts_with("Good evening, Operator Abe.")
-    expect receive("ann") == "Operator Abe pulls up a stool.\n"
-    expect type_in("ann", "who") == "On duty: Abe, Ann.\n"
-  })
-}
-
-test "a recording can be listened to once it has answered, and not before" {
-  with_server(() => {
-    take_turns([("bob", "quiet"), ("ann", "listen bram")])
-    expect type_in("bob", "listen weather")
-      == "Nobody is calling the weather line, and a recording makes no calls.\n"
-
-    _ = wait_for("ann", "ringing the weather line")
-    expect hear_out("bob", "listen weather\n") == """
-      Bram the baker lifts the receiver and dials 231.
-        2 ... Old Town
-        3 ... Pudding Court
-        1 ... ringing the weather line
-        Weather: Here is the forecast for Muddlecombe and the bay.
-        Bram:    It's just me and the dough at three in the morning. I only want to
-                 hear a voice.
-        Weather: ...turning cold and lonely inland, with no change expected before
-                 dawn.
-        Bram:    Well, thank you for listening. Good night.
-        (click)
-
-      """
-  })
-}
-
-test "a listener who moves to another call hears and notes no more of the first" {
-  with_server(() => {
-    sign_in("ann")
-    _ = type_in("ann", "quiet\nlisten bram")
-    _ = wait_for("ann", "Here is the forecast")
-    expect hear_out("ann", "listen ida\n") == idas_call
-    expect type_in("ann", "notes") == """
-      IN NEED  DIALS  GETS  WANTS
-      Ida      332    Ned   a guard against small eaters of books
-
-      OF USE  IS AT  TALENT
-      Ned     332    fills notebooks with sonnets
-
-      """
-  })
-}
-
-test "a call to a friend that goes astray gives away a talent, and no need" {
-  with_server(() => {
-    sign_in("ann")
-    expect hear_out("ann", "swap 231 232\nlisten bram\n").contains("are friends!")
-    heard = hear_out("ann", "swap 1 2\nlisten bram\n")
-    expect heard.ends_with("""
-        Una:     It's those operators again.
-                 Forgive the chattering teeth. I do the bay and back each dawn, in
-                 all weathers.
-        Bram:    I'll ask around for the new number. Good night!
-        (click)
-
-      """)
-    expect type_in("ann", "notes") == """
-      OF USE  IS AT  TALENT
-      Una     231    crosses the bay each dawn, without a boat
-
-      """
-  })
-}
-
-test "a recording answers a stray plea with its message, and has no talent to note" {
-  with_server(() => {
-    sign_in("ann")
-    expect hear_out("ann", "swap 231 233\nlisten otto\n").contains("""
-        Weather: ...rain at first, and then more of it, becoming personal by
-                 Thursday.
-      """)
-    expect type_in("ann", "notes") == """
-      IN NEED  DIALS  GETS     WANTS
-      Otto     233    Weather  a dinner that can't be burned
-
-      """
-  })
-}
-
-test "bookings counts the last caller of the night as one person" {
-  with_server(() => {
-    sign_in("ann")
-    _ = type_in("ann", "swap 231 232\nlisten bram")
-    _ = wait_for("ann", "The Bugle is out")
-    _ = wait_for("ann", "* Nell")
-    expect type_in("ann", "bookings")
-      .ends_with("Before the hush and midnight: 1 person yet to call. Complaints: 0.\n")
-  })
-}
-
-test "there are other ways to ask for help, and each mistake gets its own advice" {
-  with_server(() => {
-    sign_in("ann")
-    help = type_in("ann", "help")
-    for line in ["?", "help swap"] { expect type_in("ann", line) == help }
-    expect type_in("ann", "listen zed")
-      == "Listen to whom? Give a name from the board, as in: listen bram\n"
-    expect type_in("ann", "trace 214")
-      == "A number has three digits from 1 to 3, as in: trace 213\n"
-    expect type_in("ann", "swap 12 12") == "That's the same contact twice.\n"
   })
 }

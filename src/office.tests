@@ -4,6 +4,8 @@ import ./helpers { helper_for, swaps_to_connect, unwrapped }
 import ./stories
 import ./wiring { Number }
 
+// ## Helpers for playing
+
 // Runs a command for a player, and returns all that they have been sent.
 fn Office.carry_out(edit self, command: Command, name: Name = "Ann") -> Text {
   var tx = Tx.for_test()
@@ -21,8 +23,12 @@ fn Office.type_all(edit self, lines: [Str]) {
   for line in lines { _ = @type_in(line) }
 }
 
-// With seed 1, this starts the call that makes Bram and Odile friends.
-fn Office.put_bram_through(edit self) { @type_all(["swap 231 232", "listen bram"]) }
+fn Office.seat_quiet_bob(edit self) {
+  var tx = Tx.for_test()
+  expect @join(edit tx, "Bob")
+  _ = @type_in("quiet", "Bob")
+  _ = @operators.take_output("Ann")
+}
 
 // Takes this many steps, and returns all that Ann has been sent.
 fn Office.pass(edit self, ticks: Int) -> Text {
@@ -31,11 +37,15 @@ fn Office.pass(edit self, ticks: Int) -> Text {
   @operators.take_output("Ann")
 }
 
-fn office_with_ann(seed: u64) -> Office {
-  town = Town(seed)
-  var office = Office { town, edition: newspaper.first_edition(town) }, tx = Tx.for_test()
-  expect office.join(edit tx, "Ann")
-  office
+// Returns all that Ann is sent, up to the end of the step in which she's told this.
+fn Office.pass_until(edit self, news: Str) -> Text {
+  var told = ""
+  for _ in 0..200 {
+    told.add(@pass(1))
+    if told.contains(news) { return told }
+  }
+
+  panic("Ann was never told: {news}")
 }
 
 // Returns the papers that come out meanwhile.
@@ -47,6 +57,11 @@ fn Office.collect_papers(edit self, ticks: Int) -> Text {
 
   papers
 }
+
+fn Office.unwrapped_paper(edit self) -> Text { unwrapped(@carry_out(:paper)) }
+
+// With seed 1, this starts the call that makes Bram and Odile friends.
+fn Office.put_bram_through(edit self) { @type_all(["swap 231 232", "listen bram"]) }
 
 fn Office.connect(edit self, number: Number, to: Person) {
   for swap in swaps_to_connect(@town, number, to) { _ = @carry_out(:swap(swap)) }
@@ -83,141 +98,31 @@ fn Office.play(edit self, move: Move) -> Text {
   }
 }
 
-test "whatever players have done, the town can be finished" (seed: u64, moves: List<Move>) {
-  var office = office_with_ann(seed)
-  for move in moves { expect office.play(move).lines().all(row => row.size < 80) }
+// ## Helpers for starting partway through a game
 
-  office.mend_every_trouble()
-  expect office.carry_out(:paper).contains("Souvenir edition")
+fn office_with_ann(seed: u64) -> Office {
+  town = Town(seed)
+  var office = Office { town, edition: newspaper.first_edition(town) }, tx = Tx.for_test()
+  expect office.join(edit tx, "Ann")
+  office
 }
 
-// `first` says whose troubles are mended first, and how long the player rests after each.
-test "each friendship's story is printed exactly once" (seed: u64, first: List<(Person, Ticks)>) {
-  var office = office_with_ann(seed), papers = ""
-  for (needer, ticks) in first {
-    papers.add(office.mend(needer))
-    papers.add(office.collect_papers(ticks))
-  }
-
-  for needer in Person.all { papers.add(office.mend(needer)) }
-  papers.add(office.collect_papers(130))
-
-  printed = unwrapped(papers)
-  for needer in Person.all {
-    expect printed.count("{needer.title()}, who wanted") == 1
-    expect printed.count(stories.about(needer.needs).headline) == 1
-  }
-}
-
-test "two friendships in one step each get their own count" {
+// It's the dawn after night 1, in which Bram and Odile became friends.
+fn office_with_booking() -> Office {
   var office = office_with_ann(1)
   office.put_bram_through()
-  office.type_all(["swap 1 3", "listen silas"])
-
-  expect not office.pass(5).contains("are friends")
-  expect office.pass(1).lines().filter(row => row.starts_with("***")) == [
-    "*** Bram the baker and Odile the lighthouse keeper are friends!",
-    "*** Operator Ann crossed the wires. Troubles mended: 1 of 24.",
-    "*** Silas the undertaker and Vera the vet are friends!",
-    "*** Operator Ann crossed the wires. Troubles mended: 2 of 24.",
-  ]
+  _ = office.pass_until("The Bugle is out")
+  office
 }
 
-// Has these people all dial their helpers at once, and returns the counts that are then announced.
-fn Office.mend_together(edit self, needers: [Person]) -> List<Text> {
-  for needer in needers {
-    @connect(@town.usual_number(needer), helper_for(needer))
-    _ = @carry_out(:listen(:person(needer)))
-  }
-
-  @pass(6).lines().filter_map(row => Text(try row.cut_text("crossed the wires. ").1))
+// The hush of night 2 has just been announced.
+fn office_in_hush() -> Office {
+  var office = office_with_booking()
+  _ = office.pass_until("A hush falls on the town. Midnight is 20 steps away.")
+  office
 }
 
-test "a town's announcements count from 1 to 24, however its friendships fall together" (
-  seed: u64,
-  groups: List<List<Person>>,
-) {
-  var office = office_with_ann(seed)
-  for _ in 0..2 {
-    var counts = List<Text>()
-    for group in groups { counts.append(office.mend_together(group)) }
-    for needer in Person.all {
-      while office.town.friendships.helper_of(needer) is none {
-        counts.append(office.mend_together([needer]))
-      }
-    }
-
-    expect counts == List.filled_by(24, at => "Troubles mended: {at + 1} of 24.")
-    _ = office.carry_out(:again)
-  }
-}
-
-test "a town can be started over once it's happy, and not before" {
-  var office = office_with_ann(1)
-  expect office.carry_out(:again)
-    .ends_with("Not while anyone still needs you. Troubles mended: 0 of 24.\n")
-  first_board = office.carry_out(:board)
-
-  office.mend_every_trouble()
-  expect office.pass(300).contains("for a chat with")
-  expect office.carry_out(:paper).contains("Ann (24)")
-
-  _ = office.carry_out(:listen(:person(:bram)))
-  expect office.carry_out(:again).contains("their troubles are back")
-  expect office.carry_out(:board) != first_board
-  expect office.carry_out(:friends) == "Troubles mended: 0 of 24.\n"
-  expect office.carry_out(:notes).starts_with("There are no leads")
-  expect office.pass(130).lines().all(row => row.starts_with("* ") or row.contains("Bugle"))
-}
-
-test "starting over is announced, and the souvenir counts the swaps" {
-  var office = office_with_ann(1), tx = Tx.for_test()
-  expect office.join(edit tx, "Bob")
-  office.mend_every_trouble()
-  expect office.unwrapped_paper().contains("It took 72 swaps.")
-  _ = office.operators.take_output("Bob")
-
-  _ = office.type_in("again")
-  expect office.operators.take_output("Bob") == """
-    Operator Ann straightens the wires, and starts over.
-    The Bugle is out: TOWN STILL DIALING WRONG NUMBERS. (Type: paper)
-
-    """
-}
-
-// Reads the board, and returns the name that it shows at each number.
-fn Office.read_board(edit self) -> Map<Text, Text> {
-  page = @carry_out(:board)
-  words = page.words().list()
-  var names = Map<Text, Text>()
-  for at, word in words {
-    if word.size == 3 and word.to_int() is not none { names[word] = words[at + 1] }
-  }
-
-  expect names.size == 27
-  names
-}
-
-test "starting over puts a different subscriber at every number, town after town" {
-  var office = office_with_ann(each(1, 3))
-  for _ in 0..2 {
-    before = office.read_board()
-    office.mend_every_trouble()
-    expect office.type_in("again").contains("Everyone has moved house")
-    stayed = office.read_board().filter((number, name) => before[number] == name)
-    expect stayed == Map()
-  }
-}
-
-test "a seed's first town has its own fixed layout" {
-  var office = office_with_ann(1)
-  names = office.read_board()
-  expect names["231"] == "Weather" and names["232"] == "Odile"
-
-  office = office_with_ann(3)
-  others = office.read_board()
-  expect others["121"] == "Amos" and others["213"] == "Bram" and others["312"] == "Nell"
-}
+// ## Listening and lamps
 
 test "a call waits where it was while nobody is signed in" {
   var office = office_with_ann(1), tx = Tx.for_test()
@@ -249,6 +154,8 @@ test "quiet turns the lamps off, and then on again" {
   expect office.type_in("quiet") == "Your lamps are on.\n"
   expect office.pass(10).starts_with("* ")
 }
+
+// ## Hints and the notebook
 
 test "what a late listener is told goes in the notebook" {
   var office = office_with_ann(1)
@@ -301,45 +208,7 @@ test "someone who helped in the last town hints again in a new one" {
   expect office.pass(6).contains("my notebook's full of sonnets")
 }
 
-test "the small ad is from the person that an overheard caller needs" {
-  var office = office_with_ann(1)
-  _ = office.type_in("listen ida")
-  expect office.pass(130).contains("The Bugle is out")
-  expect office.carry_out(:paper).contains("SMALL ADS. Bram the baker has six kittens")
-}
-
-test "the paper waits for the night's last call to end" {
-  var office = office_with_ann(1)
-  _ = office.type_in("swap 33 32")
-  expect office.type_in("trace 333").ends_with("Jasper the tailor.\n")
-
-  // Kit is the last to dial on this town's first night, and Jasper is the one he needs.
-  expect office.pass(130).contains("Kit the chimney sweep and Jasper the tailor are friends")
-  paper = office.carry_out(:paper)
-  expect paper.contains("after night 1") and paper.contains("SWEEP WEDS IN WHITE")
-  expect paper.contains("Of 24 calls")
-}
-
-test "the paper waits for calls that were all prompted at once" {
-  var office = office_with_ann(1)
-  for person in Person.all { _ = office.carry_out(:listen(:person(person))) }
-  expect office.pass(12).contains("The Bugle is out")
-  expect office.carry_out(:paper).contains("Of 24 calls")
-}
-
-test "the souvenir tells the story of the last friendship" {
-  var office = office_with_ann(1)
-  office.mend_every_trouble()
-  expect office.town.friendships.all.last() == Friendship { needer: :wilf, helper: :kit }
-  expect office.unwrapped_paper().contains("Wilf the fire chief, who wanted")
-}
-
-test "the souvenir begins by saying that every trouble is mended" {
-  var office = office_with_ann(1)
-  office.mend_every_trouble()
-  opening = "For the first time on record, every trouble in Muddlecombe is mended."
-  expect office.unwrapped_paper().contains("NO SUCH THING AS A WRONG NUMBER {opening} Each of us")
-}
+// ## Trying a swap
 
 // Bram and Odile are friends, two needs have been overheard, and the second night has begun.
 fn office_with_leads() -> Office {
@@ -374,28 +243,111 @@ test "a game goes the same way with a try before each move" (moves: List<(Swap, 
   expect wary.collect_papers(160) == plain.collect_papers(160)
 }
 
-// ## Booked calls
+// ## Announcing friendships
 
-// Returns all that Ann is sent, up to the end of the step in which she's told this.
-fn Office.pass_until(edit self, news: Str) -> Text {
-  var told = ""
-  for _ in 0..200 {
-    told.add(@pass(1))
-    if told.contains(news) { return told }
-  }
-
-  panic("Ann was never told: {news}")
-}
-
-fn Office.unwrapped_paper(edit self) -> Text { unwrapped(@carry_out(:paper)) }
-
-// It's the dawn after night 1, in which Bram and Odile became friends.
-fn office_with_booking() -> Office {
+test "two friendships in one step each get their own count" {
   var office = office_with_ann(1)
   office.put_bram_through()
-  _ = office.pass_until("The Bugle is out")
-  office
+  office.type_all(["swap 1 3", "listen silas"])
+
+  expect not office.pass(5).contains("are friends")
+  expect office.pass(1).lines().filter(row => row.starts_with("***")) == [
+    "*** Bram the baker and Odile the lighthouse keeper are friends!",
+    "*** Operator Ann crossed the wires. Troubles mended: 1 of 24.",
+    "*** Silas the undertaker and Vera the vet are friends!",
+    "*** Operator Ann crossed the wires. Troubles mended: 2 of 24.",
+  ]
 }
+
+// Has these people all dial their helpers at once, and returns the counts that are then announced.
+fn Office.mend_together(edit self, needers: [Person]) -> List<Text> {
+  for needer in needers {
+    @connect(@town.usual_number(needer), helper_for(needer))
+    _ = @carry_out(:listen(:person(needer)))
+  }
+
+  @pass(6).lines().filter_map(row => Text(try row.cut_text("crossed the wires. ").1))
+}
+
+test "a town's announcements count from 1 to 24, however its friendships fall together" (
+  seed: u64,
+  groups: List<List<Person>>,
+) {
+  var office = office_with_ann(seed)
+  for _ in 0..2 {
+    var counts = List<Text>()
+    for group in groups { counts.append(office.mend_together(group)) }
+    for needer in Person.all {
+      while office.town.friendships.helper_of(needer) is none {
+        counts.append(office.mend_together([needer]))
+      }
+    }
+
+    expect counts == List.filled_by(24, at => "Troubles mended: {at + 1} of 24.")
+    _ = office.carry_out(:again)
+  }
+}
+
+// ## The paper
+
+test "the paper waits for the night's last call to end" {
+  var office = office_with_ann(1)
+  _ = office.type_in("swap 33 32")
+  expect office.type_in("trace 333").ends_with("Jasper the tailor.\n")
+
+  // Kit is the last to dial on this town's first night, and Jasper is the one he needs.
+  expect office.pass(130).contains("Kit the chimney sweep and Jasper the tailor are friends")
+  paper = office.carry_out(:paper)
+  expect paper.contains("after night 1") and paper.contains("SWEEP WEDS IN WHITE")
+  expect paper.contains("Of 24 calls")
+}
+
+test "the paper waits for calls that were all prompted at once" {
+  var office = office_with_ann(1)
+  for person in Person.all { _ = office.carry_out(:listen(:person(person))) }
+  expect office.pass(12).contains("The Bugle is out")
+  expect office.carry_out(:paper).contains("Of 24 calls")
+}
+
+// `first` says whose troubles are mended first, and how long the player rests after each.
+test "each friendship's story is printed exactly once" (seed: u64, first: List<(Person, Ticks)>) {
+  var office = office_with_ann(seed), papers = ""
+  for (needer, ticks) in first {
+    papers.add(office.mend(needer))
+    papers.add(office.collect_papers(ticks))
+  }
+
+  for needer in Person.all { papers.add(office.mend(needer)) }
+  papers.add(office.collect_papers(130))
+
+  printed = unwrapped(papers)
+  for needer in Person.all {
+    expect printed.count("{needer.title()}, who wanted") == 1
+    expect printed.count(stories.about(needer.needs).headline) == 1
+  }
+}
+
+test "the small ad is from the person that an overheard caller needs" {
+  var office = office_with_ann(1)
+  _ = office.type_in("listen ida")
+  expect office.pass(130).contains("The Bugle is out")
+  expect office.carry_out(:paper).contains("SMALL ADS. Bram the baker has six kittens")
+}
+
+test "small ads go first to the talents that overheard callers need, while any is a secret" {
+  var office = office_with_booking()
+  for person in [Person.kit, Person.nell] { office.notebook.add(:need(person)) }
+  expect office.notebook.best_leads(office.town, 4) == [:jasper, :rosa, :amos, :bram]
+
+  for person in Person.all {
+    if person is not :amos | :odile { office.notebook.add(:offer(person)) }
+  }
+
+  _ = office.pass_until("The Bugle is out")
+  expect office.edition.advertisers == [:amos]
+}
+
+// ## Booked calls
 
 test "the first booking is made at the dawn after the first friendship" {
   var office = office_with_ann(1)
@@ -422,13 +374,6 @@ test "a booking keeps its number, and a swap that moves it says whom the caller 
 
     """
   expect office.type_in("try 2 1").ends_with("booked call to Odile at 231 would get Odile.\n")
-}
-
-// The hush of night 2 has just been announced.
-fn office_in_hush() -> Office {
-  var office = office_with_booking()
-  _ = office.pass_until("A hush falls on the town. Midnight is 20 steps away.")
-  office
 }
 
 test "midnight comes twenty steps after the hush, and the paper as the booked call ends" {
@@ -523,19 +468,6 @@ test "a broken booking earns no ad, and the next is for the friend's new number"
     .contains("BOOKINGS. Bram to Odile at 131 was kept. Complaints: 1.")
 }
 
-test "small ads go first to the talents that overheard callers need, while any is a secret" {
-  var office = office_with_booking()
-  for person in [Person.kit, Person.nell] { office.notebook.add(:need(person)) }
-  expect office.notebook.best_leads(office.town, 4) == [:jasper, :rosa, :amos, :bram]
-
-  for person in Person.all {
-    if person is not :amos | :odile { office.notebook.add(:offer(person)) }
-  }
-
-  _ = office.pass_until("The Bugle is out")
-  expect office.edition.advertisers == [:amos]
-}
-
 // This many troubles are mended, and the hush of a night with three bookings has just begun.
 fn office_with_three_bookings(mended: Int) -> Office {
   var office = office_with_ann(1)
@@ -572,87 +504,10 @@ test "each of three bookings is kept or broken by itself" {
   expect paper.count("SMALL ADS") == 3 and Set.of(office.edition.advertisers).size == 3
 }
 
-test "a finished town has no bookings" {
-  var office = office_with_booking()
-  office.mend_every_trouble()
-  for _ in 0..3 {
-    expect office.type_in("bookings").starts_with("No booking is waiting.")
-    _ = office.pass(100)
-  }
-}
-
-// One booking has been broken, and any others kept. It's dawn, and only Wilf still needs help.
-fn office_near_the_end() -> Office {
-  var office = office_in_hush()
-  _ = office.type_in("swap 1 2")
-  for needer in Person.all[..23] {
-    _ = office.pass_until("The Bugle is out")
-    _ = office.mend(needer)
-    office.keep_bookings()
-  }
-
-  _ = office.pass_until("The Bugle is out")
-  expect office.town.complaints == 1 and office.town.waiting_bookings().size == 3
-  office
-}
-
-// Puts right each booked number in turn. That leaves the earlier ones alone, since the wiring at
-// dawn kept them all.
-fn Office.keep_bookings(edit self) {
-  for booking in copy @town.waiting_bookings() { @connect(booking.number(), booking.friend) }
-}
-
-test "bookings lapse when the last trouble is mended, and the inspector gives a verdict" {
-  var office = office_near_the_end()
-  _ = office.mend(:wilf)
-  expect office.type_in("bookings") == "No booking is waiting. Complaints: 1.\n"
-  expect not office.pass(300).contains("Midnight")
-  expect office.unwrapped_paper().contains("Complaints: 1. The service was satisfactory.")
-
-  _ = office.type_in("again")
-  expect office.type_in("bookings") == "No booking is waiting. Complaints: 0.\n"
-}
-
-test "a call that mends the last trouble in the hush ends the hush" {
-  var office = office_near_the_end()
-  while office.town.people_yet_to_call() > 1 { _ = office.pass(1) }
-  office.connect(office.town.usual_number(:wilf), :kit)
-  expect office.type_in("listen wilf").starts_with("Wilf the fire chief lifts")
-
-  told = office.pass_until("NO SUCH THING AS A WRONG NUMBER")
-  expect told.contains("A hush falls")
-  expect office.type_in("bookings") == "No booking is waiting. Complaints: 1.\n"
-  expect not office.type_in("listen wilf").contains("keeping the line free")
-  expect not office.pass(300).contains("Midnight")
-}
-
-test "a booked call can mend the last trouble, and the souvenir counts it as broken" {
-  var office = office_near_the_end()
-  while not office.town.waiting_bookings().any(booking => booking.caller == :kit) {
-    _ = office.pass_until("The Bugle is out")
-  }
-
-  _ = office.pass_until("A hush falls")
-  booking = office.town.waiting_bookings().first_where(it => it.caller == :kit) else panic("lost")
-  office.connect(booking.number(), :wilf)
-  _ = office.pass_until("NO SUCH THING AS A WRONG NUMBER")
-  souvenir = office.unwrapped_paper()
-  expect souvenir.contains("Kit to Jasper at {booking.number()} was broken.")
-  expect souvenir.contains("Complaints: {1 + souvenir.count("was broken")}.")
-  expect not office.pass(300).contains("The Bugle is out")
-}
-
 // ## Ready for midnight
 
 const one_step_away = "You're ready. Midnight is 1 step away.\n"
 const kept_news = "Midnight. Bookings kept: 1 of 1. Complaints: 0.\n"
-
-fn Office.seat_quiet_bob(edit self) {
-  var tx = Tx.for_test()
-  expect @join(edit tx, "Bob")
-  _ = @type_in("quiet", "Bob")
-  _ = @operators.take_output("Ann")
-}
 
 fn Office.expect_full_hush(edit self) {
   news = "A hush falls on the town. Midnight is 20 steps away. (Type: bookings, or ready)\n"
@@ -820,4 +675,167 @@ test "everyone on duty in the hush has been told how far off midnight is" (
 
     office.expect_all_warned(edit counts)
   }
+}
+
+// ## Finishing a town
+
+test "whatever players have done, the town can be finished" (seed: u64, moves: List<Move>) {
+  var office = office_with_ann(seed)
+  for move in moves { expect office.play(move).lines().all(row => row.size < 80) }
+
+  office.mend_every_trouble()
+  expect office.carry_out(:paper).contains("Souvenir edition")
+}
+
+test "the souvenir tells the story of the last friendship" {
+  var office = office_with_ann(1)
+  office.mend_every_trouble()
+  expect office.town.friendships.all.last() == Friendship { needer: :wilf, helper: :kit }
+  expect office.unwrapped_paper().contains("Wilf the fire chief, who wanted")
+}
+
+test "the souvenir begins by saying that every trouble is mended" {
+  var office = office_with_ann(1)
+  office.mend_every_trouble()
+  opening = "For the first time on record, every trouble in Muddlecombe is mended."
+  expect office.unwrapped_paper().contains("NO SUCH THING AS A WRONG NUMBER {opening} Each of us")
+}
+
+test "a finished town has no bookings" {
+  var office = office_with_booking()
+  office.mend_every_trouble()
+  for _ in 0..3 {
+    expect office.type_in("bookings").starts_with("No booking is waiting.")
+    _ = office.pass(100)
+  }
+}
+
+// Puts right each booked number in turn. That leaves the earlier ones alone, since the wiring at
+// dawn kept them all.
+fn Office.keep_bookings(edit self) {
+  for booking in copy @town.waiting_bookings() { @connect(booking.number(), booking.friend) }
+}
+
+// One booking has been broken, and any others kept. It's dawn, and only Wilf still needs help.
+fn office_near_the_end() -> Office {
+  var office = office_in_hush()
+  _ = office.type_in("swap 1 2")
+  for needer in Person.all[..23] {
+    _ = office.pass_until("The Bugle is out")
+    _ = office.mend(needer)
+    office.keep_bookings()
+  }
+
+  _ = office.pass_until("The Bugle is out")
+  expect office.town.complaints == 1 and office.town.waiting_bookings().size == 3
+  office
+}
+
+test "bookings lapse when the last trouble is mended, and the inspector gives a verdict" {
+  var office = office_near_the_end()
+  _ = office.mend(:wilf)
+  expect office.type_in("bookings") == "No booking is waiting. Complaints: 1.\n"
+  expect not office.pass(300).contains("Midnight")
+  expect office.unwrapped_paper().contains("Complaints: 1. The service was satisfactory.")
+
+  _ = office.type_in("again")
+  expect office.type_in("bookings") == "No booking is waiting. Complaints: 0.\n"
+}
+
+test "a call that mends the last trouble in the hush ends the hush" {
+  var office = office_near_the_end()
+  while office.town.people_yet_to_call() > 1 { _ = office.pass(1) }
+  office.connect(office.town.usual_number(:wilf), :kit)
+  expect office.type_in("listen wilf").starts_with("Wilf the fire chief lifts")
+
+  told = office.pass_until("NO SUCH THING AS A WRONG NUMBER")
+  expect told.contains("A hush falls")
+  expect office.type_in("bookings") == "No booking is waiting. Complaints: 1.\n"
+  expect not office.type_in("listen wilf").contains("keeping the line free")
+  expect not office.pass(300).contains("Midnight")
+}
+
+test "a booked call can mend the last trouble, and the souvenir counts it as broken" {
+  var office = office_near_the_end()
+  while not office.town.waiting_bookings().any(booking => booking.caller == :kit) {
+    _ = office.pass_until("The Bugle is out")
+  }
+
+  _ = office.pass_until("A hush falls")
+  booking = office.town.waiting_bookings().first_where(it => it.caller == :kit) else panic("lost")
+  office.connect(booking.number(), :wilf)
+  _ = office.pass_until("NO SUCH THING AS A WRONG NUMBER")
+  souvenir = office.unwrapped_paper()
+  expect souvenir.contains("Kit to Jasper at {booking.number()} was broken.")
+  expect souvenir.contains("Complaints: {1 + souvenir.count("was broken")}.")
+  expect not office.pass(300).contains("The Bugle is out")
+}
+
+// ## Starting over
+
+test "a town can be started over once it's happy, and not before" {
+  var office = office_with_ann(1)
+  expect office.carry_out(:again)
+    .ends_with("Not while anyone still needs you. Troubles mended: 0 of 24.\n")
+  first_board = office.carry_out(:board)
+
+  office.mend_every_trouble()
+  expect office.pass(300).contains("for a chat with")
+  expect office.carry_out(:paper).contains("Ann (24)")
+
+  _ = office.carry_out(:listen(:person(:bram)))
+  expect office.carry_out(:again).contains("their troubles are back")
+  expect office.carry_out(:board) != first_board
+  expect office.carry_out(:friends) == "Troubles mended: 0 of 24.\n"
+  expect office.carry_out(:notes).starts_with("There are no leads")
+  expect office.pass(130).lines().all(row => row.starts_with("* ") or row.contains("Bugle"))
+}
+
+test "starting over is announced, and the souvenir counts the swaps" {
+  var office = office_with_ann(1), tx = Tx.for_test()
+  expect office.join(edit tx, "Bob")
+  office.mend_every_trouble()
+  expect office.unwrapped_paper().contains("It took 72 swaps.")
+  _ = office.operators.take_output("Bob")
+
+  _ = office.type_in("again")
+  expect office.operators.take_output("Bob") == """
+    Operator Ann straightens the wires, and starts over.
+    The Bugle is out: TOWN STILL DIALING WRONG NUMBERS. (Type: paper)
+
+    """
+}
+
+// Reads the board, and returns the name that it shows at each number.
+fn Office.read_board(edit self) -> Map<Text, Text> {
+  page = @carry_out(:board)
+  words = page.words().list()
+  var names = Map<Text, Text>()
+  for at, word in words {
+    if word.size == 3 and word.to_int() is not none { names[word] = words[at + 1] }
+  }
+
+  expect names.size == 27
+  names
+}
+
+test "starting over puts a different subscriber at every number, town after town" {
+  var office = office_with_ann(each(1, 3))
+  for _ in 0..2 {
+    before = office.read_board()
+    office.mend_every_trouble()
+    expect office.type_in("again").contains("Everyone has moved house")
+    stayed = office.read_board().filter((number, name) => before[number] == name)
+    expect stayed == Map()
+  }
+}
+
+test "a seed's first town has its own fixed layout" {
+  var office = office_with_ann(1)
+  names = office.read_board()
+  expect names["231"] == "Weather" and names["232"] == "Odile"
+
+  office = office_with_ann(3)
+  others = office.read_board()
+  expect others["121"] == "Amos" and others["213"] == "Bram" and others["312"] == "Nell"
 }
