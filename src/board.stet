@@ -2,10 +2,10 @@
 must not panic
 
 import unicode
-import ./bookings { Booking, Outcome }
+import ./bookings { Booking }
 import ./cast { Person }
-import ./friendships { Friendship }
 import ./streets
+import ./totals
 import ./town { Scene, Town }
 import ./wiring { Number }
 
@@ -61,41 +61,21 @@ pub fn changes(before: Town, after: Town, callers: [Person], mood: Mood) -> Text
 
 pub fn list_bookings(town: Town) -> Text {
   rows = town.waiting_bookings().map(booking => booking_row(town, booking))
-  if rows.is_empty() { return "No booking is waiting. {complaints(town)}" }
+  if rows.is_empty() { return "No booking is waiting. {totals.complaints(town)}" }
   headings: List<Text> = ["CALLER", "FRIEND", "BOOKED", "REACHES", "FRIEND IS AT"]
   wait: Text = if town.hour is :hush(steps_left) {
-    countdown(steps_left)
+    totals.countdown(steps_left)
   } else {
     people = town.people_yet_to_call().with_noun("person", "people")
     "Before the hush and midnight: {people} yet to call."
   }
 
-  unicode.format_table([headings] + rows, []) + "{wait} {complaints(town)}"
+  unicode.format_table([headings] + rows, []) + "{wait} {totals.complaints(town)}"
 }
 
 fn booking_row(town: Town, booking: Booking) -> List<Text> {
   (caller, friend, number) = (booking.caller, booking.friend, booking.number())
   ["{caller}", "{friend}", "{number}", "{town.reached_by(number)}", "{town.number_of(friend)}"]
-}
-
-pub fn countdown(steps: Int) -> Text { "Midnight is {steps.with_noun("step", "steps")} away." }
-
-pub fn complaints(town: Town) -> Text { "Complaints: {town.complaints}." }
-
-const hush_advice = "(Type: bookings, or ready)"
-
-pub fn hush_news() -> Text {
-  "A hush falls on the town. {countdown(town.hush_steps)} {hush_advice}"
-}
-
-// For someone who signs in after the hush has fallen.
-pub fn hush_warning(steps_left: Int) -> Text {
-  "The town is hushed. {countdown(steps_left)} {hush_advice}"
-}
-
-pub fn midnight_news(town: Town, outcomes: [Outcome]) -> Text {
-  kept = outcomes.count(outcome => outcome.is_kept)
-  "Midnight. Bookings kept: {kept} of {outcomes.size}. {complaints(town)}"
 }
 
 // A lamp lights once for each call, when its last digit has been routed.
@@ -112,26 +92,11 @@ pub fn lamp(scene: Scene) -> Text? {
   }
 }
 
-// The count stops at this friendship, since the same step may have made later ones.
-pub fn good_news(town: Town, pair: Friendship) -> Text {
-  proved require town.friendships.all.has(pair)
-
-  earlier = town.friendships.all.find(pair) else panic("the town has this friendship")
-  """
-    *** {pair.needer.title()} and {pair.helper.title()} are friends!
-    *** Operator {town.credit_for(pair)} crossed the wires. {mended(earlier + 1)}
-    """
-}
-
 pub fn list_friends(town: Town) -> Text {
   rows: List<List<Text>> = town.friendships.all.map(pair => [
     "{pair.needer.title()}",
     "found {pair.helper.title()}",
     "({town.credit_for(pair)})",
   ])
-  unicode.format_table(rows, []) + progress(town)
+  unicode.format_table(rows, []) + totals.progress(town)
 }
-
-pub fn progress(town: Town) -> Text { mended(town.friendships.all.size) }
-
-fn mended(count: Int) -> Text { "Troubles mended: {count} of {Person.all.size}." }

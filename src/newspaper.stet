@@ -1,10 +1,10 @@
 // The Muddlecombe Bugle, which comes out each morning with the results of the night's calls.
 import unicode/wrapping
-import ./board
 import ./bookings { Booking, Outcome }
 import ./cast { Person }
 import ./friendships { Friendship }
 import ./stories
+import ./totals
 import ./town { Scene, Town }
 
 const page_width = 72
@@ -82,7 +82,7 @@ pub fn Report.to_last_edition(self, town: Town) -> Edition {
 
   if not @outcomes.is_empty() { articles.push(@midnight_story()) }
   inspection =
-    "THE INSPECTOR CALLS. {board.complaints(town)} The service was {verdict(town.complaints)}."
+    "THE INSPECTOR CALLS. {totals.complaints(town)} The service was {verdict(town.complaints)}."
   articles.extend([inspection, thanks, notice])
   print(town, "Souvenir edition", "NO SUCH THING AS A WRONG NUMBER", articles, [])
 }
@@ -114,7 +114,7 @@ pub fn Report.to_edition(self, town: Town, night: Int, advertisers: [Person]) ->
   }
 
   if not @outcomes.is_empty() {
-    articles.push("{@midnight_story()} {board.complaints(town)}")
+    articles.push("{@midnight_story()} {totals.complaints(town)}")
   }
 
   articles.push(@figures())
@@ -195,7 +195,7 @@ fn print(town: Town, date: Str, headline: Str, articles: [Text], advertisers: [P
     rows.append(wrapping.at_spaces(paragraph, F64(page_width), word => F64(word.size)))
   }
 
-  rows.extend(["", centered(board.progress(town)), rule])
+  rows.extend(["", centered(totals.progress(town)), rule])
   Edition { headline, text: rows.join("\n"), advertisers }
 }
 

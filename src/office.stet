@@ -1,6 +1,7 @@
 // The exchange office, which is the state that all connections share. It carries out the players'
 // commands, and decides who is told what.
 import shared_state { SharedState, Tx, Visitor }
+import ./announcements
 import ./board
 import ./cast { Subscriber }
 import ./commands { Command }
@@ -10,6 +11,7 @@ import ./newspaper { Edition, Report }
 import ./notebook { Notebook }
 import ./operators { Name, Operators }
 import ./script { Passage }
+import ./totals
 import ./town { Scene, Town }
 import ./wiring { Swap }
 
@@ -43,18 +45,21 @@ pub fn new(seed: u64) -> SharedState<Office> {
 // Returns false if the name is in use.
 pub fn Office.join(edit self, edit tx: Tx, name: Name) -> Bool {
   if not @operators.add(name) { return false }
-  @operators.tell_others(edit tx, name, "Operator {name} pulls up a stool.")
+  @operators.tell_others(edit tx, name, announcements.arrival(name))
   @operators.reply(
     name,
-    "Good evening, Operator {name}. {board.progress(@town)}\n\n{guide.welcome}",
+    "Good evening, Operator {name}. {totals.progress(@town)}\n\n{guide.welcome}",
   )
-  if @town.hour is :hush(steps_left) { @operators.reply(name, board.hush_warning(steps_left)) }
+  if @town.hour is :hush(steps_left) {
+    @operators.reply(name, announcements.hush_warning(steps_left))
+  }
+
   true
 }
 
 pub fn Office.leave(edit self, edit tx: Tx, name: Name) {
   @operators.remove(name)
-  @operators.tell_others(edit tx, name, "Operator {name} goes home.")
+  @operators.tell_others(edit tx, name, announcements.departure(name))
 }
 
 pub fn Office.run(edit self, edit tx: Tx, name: Name, command: Command) {
@@ -121,7 +126,7 @@ fn Office.swap(edit self, edit tx: Tx, name: Name, swap: Swap) -> Text {
   before = copy @town
   @town.swap(swap, name)
   @report.note_swap()
-  @operators.tell_others(edit tx, name, "Operator {name} crosses {swap}.")
+  @operators.tell_others(edit tx, name, announcements.swap(name, swap))
   "You cross {swap}. {board.changes(before, @town, @notebook.open_needs(@town), :made)}"
 }
 
@@ -140,26 +145,25 @@ fn Office.ready(edit self, edit tx: Tx, name: Name) -> Text {
   before = @town.hour
   @town.cut_hush_short()
   :hush(steps_left) = @town.hour else return "There's no hush to cut short."
-  countdown = board.countdown(steps_left)
   if @town.hour != before {
-    @operators.tell_others(edit tx, name, "Operator {name} is ready. {countdown}")
+    @operators.tell_others(edit tx, name, announcements.ready(name, steps_left))
   }
 
-  "You're ready. {countdown}"
+  "You're ready. {totals.countdown(steps_left)}"
 }
 
 fn Office.start_over(edit self, edit tx: Tx, name: Name) -> Text {
   claim if (old @town).is_happy() { town.has_everyone_moved(old @town, @town) }
 
   if not @town.is_happy() {
-    return "Not while anyone still needs you. {board.progress(@town)}"
+    return "Not while anyone still needs you. {totals.progress(@town)}"
   }
 
   for listener in @operators.names() { @operators.unplug(listener) }
   @town = @town.successor()
   @notebook = Notebook()
   @report = Report()
-  @operators.tell_others(edit tx, name, "Operator {name} straightens the wires, and starts over.")
+  @operators.tell_others(edit tx, name, announcements.new_town(name))
   @publish(edit tx, newspaper.first_edition(@town))
   "Everyone has moved house, and their troubles are back."
 }
@@ -180,13 +184,13 @@ pub fn Office.tick(edit self, edit tx: Tx) {
       }
       :friendship(pair) => {
         @report.note_friendship(pair)
-        @operators.tell_all(edit tx, board.good_news(@town, pair))
+        @operators.tell_all(edit tx, announcements.friendship(@town, pair))
       }
       :happy_ending => @publish(edit tx, @report.to_last_edition(@town))
-      :hush => @operators.tell_all(edit tx, board.hush_news())
+      :hush => @operators.tell_all(edit tx, announcements.hush())
       :midnight(outcomes) => {
         @report.note_midnight(outcomes)
-        @operators.tell_all(edit tx, board.midnight_news(@town, outcomes))
+        @operators.tell_all(edit tx, announcements.midnight(@town, outcomes))
       }
       :morning(night) => {
         if @town.is_happy() { continue }  // The souvenir edition stays on the desk.
@@ -199,7 +203,7 @@ pub fn Office.tick(edit self, edit tx: Tx) {
 }
 
 fn Office.publish(edit self, edit tx: Tx, take edition: Edition) {
-  @operators.tell_all(edit tx, "The Bugle is out: {edition.headline}. (Type: paper)")
+  @operators.tell_all(edit tx, announcements.paper(edition.headline))
   @edition = edition
 }
 
