@@ -1,5 +1,5 @@
 // The exchange office, which is the state that all connections share. It carries out the players'
-// commands, and decides who is told what.
+// commands, and decides who is told what. The words are in replies.stet and announcements.stet.
 import shared_state { SharedState, Tx, Visitor }
 import ./announcements
 import ./board
@@ -10,8 +10,8 @@ import ./guide
 import ./newspaper { Edition, Report }
 import ./notebook { Notebook }
 import ./operators { Name, Operators }
+import ./replies
 import ./script { Passage }
-import ./totals
 import ./town { Scene, Town }
 import ./wiring { Swap }
 
@@ -46,10 +46,7 @@ pub fn new(seed: u64) -> SharedState<Office> {
 pub fn Office.join(edit self, edit tx: Tx, name: Name) -> Bool {
   if not @operators.add(name) { return false }
   @operators.tell_others(edit tx, name, announcements.arrival(name))
-  @operators.reply(
-    name,
-    "Good evening, Operator {name}. {totals.progress(@town)}\n\n{guide.welcome}",
-  )
+  @operators.reply(name, replies.welcome(name, @town))
   if @town.hour is :hush(steps_left) {
     @operators.reply(name, announcements.hush_warning(steps_left))
   }
@@ -79,8 +76,8 @@ pub fn Office.run(edit self, edit tx: Tx, name: Name, command: Command) {
   reply: Text = match command {
     :listen(subscriber) => @listen(name, subscriber)
     :notes => @notebook.page(@town)
-    :friends => board.list_friends(@town)
-    :bookings => board.list_bookings(@town)
+    :friends => replies.friends(@town)
+    :bookings => replies.bookings(@town)
     :paper => @read_paper()
     :board => board.draw(@town)
     :trace(number) => board.trace(@town, number)
@@ -88,25 +85,17 @@ pub fn Office.run(edit self, edit tx: Tx, name: Name, command: Command) {
     :try_swap(swap) => @try_swap(name, swap)
     :ready => @ready(edit tx, name)
     :again => @start_over(edit tx, name)
-    :quiet => if @operators.toggle_quiet(name) {
-      "Your lamps are off."
-    } else {
-      "Your lamps are on."
-    }
-    :who => "On duty: {@operators.names().sorted().join(", ")}."
+    :quiet => replies.lamps(are_off: @operators.toggle_quiet(name))
+    :who => replies.on_duty(@operators.names())
     :help => guide.help
-    :quit => "Good night, Operator {name}."
+    :quit => replies.goodbye(name)
   }
 
   @operators.reply(name, reply)
 }
 
 fn Office.listen(edit self, name: Name, subscriber: Subscriber) -> Text {
-  scene = @town.plug_in(subscriber) else return match subscriber {
-    :person(person) => "{person.title()} is keeping the line free for the booked calls."
-    :recording(_) => "Nobody is calling {subscriber.title()}, and a recording makes no calls."
-  }
-
+  scene = @town.plug_in(subscriber) else return replies.no_call(subscriber)
   @operators.plug_in(name, scene.caller)
   script.so_far(scene).map(passage => @overhear(passage)).join("\n")
 }
@@ -127,45 +116,42 @@ fn Office.swap(edit self, edit tx: Tx, name: Name, swap: Swap) -> Text {
   @town.swap(swap, name)
   @report.note_swap()
   @operators.tell_others(edit tx, name, announcements.swap(name, swap))
-  "You cross {swap}. {board.changes(before, @town, @notebook.open_needs(@town), :made)}"
+  replies.swap(swap, before, @town, @notebook.open_needs(@town), :made)
 }
 
 // Makes the swap in a copy of the town, which is then thrown away.
 fn Office.try_swap(self, name: Name, swap: Swap) -> Text {
-  claim before board.changes(from, to, _, _) {
+  claim before replies.swap(_, from, to, _, _) {
     identical(from, @town) and town.is_swapped(from, to, swap)
   }
 
   var after = @town
   after.swap(swap, name)
-  "Suppose you cross {swap}. {board.changes(@town, after, @notebook.open_needs(after), :tried)}"
+  replies.swap(swap, @town, after, @notebook.open_needs(after), :tried)
 }
 
 fn Office.ready(edit self, edit tx: Tx, name: Name) -> Text {
   before = @town.hour
   @town.cut_hush_short()
-  :hush(steps_left) = @town.hour else return "There's no hush to cut short."
+  :hush(steps_left) = @town.hour else return replies.no_hush
   if @town.hour != before {
     @operators.tell_others(edit tx, name, announcements.ready(name, steps_left))
   }
 
-  "You're ready. {totals.countdown(steps_left)}"
+  replies.ready(steps_left)
 }
 
 fn Office.start_over(edit self, edit tx: Tx, name: Name) -> Text {
   claim if (old @town).is_happy() { town.has_everyone_moved(old @town, @town) }
 
-  if not @town.is_happy() {
-    return "Not while anyone still needs you. {totals.progress(@town)}"
-  }
-
+  if not @town.is_happy() { return replies.unfinished(@town) }
   for listener in @operators.names() { @operators.unplug(listener) }
   @town = @town.successor()
   @notebook = Notebook()
   @report = Report()
   @operators.tell_others(edit tx, name, announcements.new_town(name))
   @publish(edit tx, newspaper.first_edition(@town))
-  "Everyone has moved house, and their troubles are back."
+  replies.new_town
 }
 
 // The town stands still while nobody is on duty, so that nobody misses anything.
