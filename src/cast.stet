@@ -10,10 +10,10 @@ pub type Help =
   | flowers
   | grazing
   | head_for_heights
-  | hush
   | jokes
   | metal_detector
   | mouser
+  | peace
   | piano_tuning
   | poetry
   | portuguese
@@ -35,7 +35,7 @@ pub table Person | trade: Str          | needs: Help       | offers: Help {
   felix          | "barber"            | :chess            | :clockwork
   greta          | "blacksmith"        | :poetry           | :chess
   hugo           | "mayor"             | :speech_lessons   | :sleep
-  ida            | "librarian"         | :mouser           | :hush
+  ida            | "librarian"         | :mouser           | :peace
   jasper         | "tailor"            | :metal_detector   | :stain_removal
   kit            | "chimney sweep"     | :stain_removal    | :head_for_heights
   lionel         | "butcher"           | :duet             | :dance_lessons
@@ -49,7 +49,7 @@ pub table Person | trade: Str          | needs: Help       | offers: Help {
   silas          | "undertaker"        | :grazing          | :speech_lessons
   tilly          | "teacher"           | :piano_tuning     | :arithmetic
   una            | "doctor"            | :sleep            | :swimming_lessons
-  vera           | "vet"               | :hush             | :grazing
+  vera           | "vet"               | :peace            | :grazing
   wilf           | "fire chief"        | :head_for_heights | :duet
 }
 

@@ -27,7 +27,7 @@ pub fn connect(edit town: Town, number: Number, to: Person, operator: Str = "Ann
 // Connects someone's usual number to their helper, and waits until they're friends.
 pub fn introduce(edit town: Town, needer: Person, helper: Person, operator: Str = "Ann") {
   connect(edit town, town.usual_number(needer), helper, operator)
-  while town.friendships.helper_of(needer) is none { _ = town.tick() }
+  while town.friendships.helper_of(needer) is none { _ = town.step() }
 }
 
 // ## Made-up calls

@@ -17,7 +17,7 @@ data Options is cli.Cli {
 
 fn run_town(pace: Pace) {
   while tasks.sleep(pace) is :woke {
-    shared_state.change(Shared, (office, tx) => office.tick(edit tx))
+    shared_state.change(Shared, (office, tx) => office.step(edit tx))
   }
 }
 

@@ -31,7 +31,7 @@ pub type Office {
 
   // In the hush, only the clock and a ready change how far off midnight is. `run` says which
   // command that is.
-  claim every method except [tick, run, ready] {
+  claim every method except [step, run, ready] {
     if old @town.hour is :hush(_) { @town.hour == old @town.hour }
   }
 
@@ -155,9 +155,9 @@ fn Office.start_over(edit self, edit tx: Tx, name: Name) -> Text {
 }
 
 // The town stands still while nobody is on duty, so that nobody misses anything.
-pub fn Office.tick(edit self, edit tx: Tx) {
+pub fn Office.step(edit self, edit tx: Tx) {
   if @operators.is_empty() { return }
-  events = @town.tick()
+  events = @town.step()
   for event in events {
     invariant every pair: Friendship {
       not events.has(:friendship(pair)) or @town.friendships.all.has(pair)

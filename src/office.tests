@@ -31,9 +31,9 @@ fn Office.seat_quiet_bob(edit self) {
 }
 
 // Takes this many steps, and returns all that Ann has been sent.
-fn Office.pass(edit self, ticks: Int) -> Text {
+fn Office.pass(edit self, steps: Int) -> Text {
   var tx = Tx.for_test()
-  for _ in 0..ticks { @tick(edit tx) }
+  for _ in 0..steps { @step(edit tx) }
   @operators.take_output("Ann")
 }
 
@@ -49,9 +49,9 @@ fn Office.pass_until(edit self, news: Str) -> Text {
 }
 
 // Returns the papers that come out meanwhile.
-fn Office.collect_papers(edit self, ticks: Int) -> Text {
+fn Office.collect_papers(edit self, steps: Int) -> Text {
   var papers = ""
-  for _ in 0..ticks {
+  for _ in 0..steps {
     if @pass(1).contains("The Bugle is out") { papers.add("{@edition.text}\n") }
   }
 
@@ -88,13 +88,13 @@ fn Office.mend_every_trouble(edit self) {
   for needer in Person.all { _ = @mend(needer) }
 }
 
-type Move = command(Command) | wait(ticks: Ticks)
-type Ticks = Int where 0 <= it <= 30
+type Move = command(Command) | wait(steps: Steps)
+type Steps = Int where 0 <= it <= 30
 
 fn Office.play(edit self, move: Move) -> Text {
   match move {
     :command(command) => @carry_out(command)
-    :wait(ticks) => @pass(ticks)
+    :wait(steps) => @pass(steps)
   }
 }
 
@@ -131,7 +131,7 @@ test "a call waits where it was while nobody is signed in" {
   so_far = office.type_in("listen bram")
 
   office.leave(edit tx, "Ann")
-  for _ in 0..200 { office.tick(edit tx) }
+  for _ in 0..200 { office.step(edit tx) }
   expect office.join(edit tx, "Ann")
   _ = office.operators.take_output("Ann")
   expect office.type_in("listen bram") == so_far
@@ -310,11 +310,11 @@ test "the paper waits for calls that were all prompted at once" {
 }
 
 // `first` says whose troubles are mended first, and how long the player rests after each.
-test "each friendship's story is printed exactly once" (seed: u64, first: List<(Person, Ticks)>) {
+test "each friendship's story is printed exactly once" (seed: u64, first: List<(Person, Steps)>) {
   var office = office_with_ann(seed), papers = ""
-  for (needer, ticks) in first {
+  for (needer, steps) in first {
     papers.add(office.mend(needer))
-    papers.add(office.collect_papers(ticks))
+    papers.add(office.collect_papers(steps))
   }
 
   for needer in Person.all { papers.add(office.mend(needer)) }
@@ -630,7 +630,7 @@ test "ready waits for a call that's still being dialed to a booked caller" {
 // ## Warning of midnight
 
 // What one of a few players does, after signing in if they have to.
-type Turn = leave | run(Command) | ready | wait(Ticks)
+type Turn = leave | run(Command) | ready | wait(Steps)
 type Seat = Int where 0 <= it <= 2
 
 const players: [Name; 3] = ["Ann", "Bob", "Cy"]
@@ -665,10 +665,10 @@ test "everyone on duty in the hush has been told how far off midnight is" (
       }
       :run(command) => office.run(edit tx, name, command)
       :ready => office.run(edit tx, name, :ready)
-      :wait(ticks) => for _ in 0..ticks {
-        office.tick(edit tx)
-        for _, edit steps in counts { steps -= 1 }
-        counts.retain((_, steps) => steps > 0)
+      :wait(steps) => for _ in 0..steps {
+        office.step(edit tx)
+        for _, edit count in counts { count -= 1 }
+        counts.retain((_, count) => count > 0)
         office.expect_all_warned(edit counts)
       }
     }

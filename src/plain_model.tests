@@ -168,11 +168,11 @@ fn Model.strike_midnight(edit self) -> Map<Person, Bool> {
   kept
 }
 
-fn Model.tick(edit self, edit town: Town) {
+fn Model.step(edit self, edit town: Town) {
   if edit @steps_since_hush is some(steps) { steps += 1 }
   for _, edit call in @calls { call.age += 1 }
   var midnights_due = if @steps_since_hush == @hush_length { 1 } else { 0 }
-  for event in town.tick() {
+  for event in town.step() {
     match event {
       :call(scene) => @hear(scene)
       :hush => {
@@ -203,14 +203,14 @@ fn Model.tick(edit self, edit town: Town) {
 const regulars: [Person; 5] = [:ida, :bram, :odile, :felix, :greta]
 
 type Regular = Int where 0 <= it <= 3
-type Ticks = Int where 1 <= it <= 8
+type Steps = Int where 1 <= it <= 8
 
 type Move =
   | swap(Swap)
   | undo(is_reversed: Bool)
   | send_to_helper(Regular)
   | listen(Regular)
-  | wait(Ticks)
+  | wait(Steps)
   | wait_for_hush
   | ready
 
@@ -237,9 +237,9 @@ fn Model.play(edit self, edit town: Town, move: Move, operator: Str) {
         expect @steps_since_hush is not none and not @calls.has(regulars[at])
       }
     }
-    :wait(ticks) => for _ in 0..ticks { @tick(edit town) }
+    :wait(steps) => for _ in 0..steps { @step(edit town) }
     :wait_for_hush => while not @credits.is_empty() and @steps_since_hush is none {
-      @tick(edit town)
+      @step(edit town)
     }
     :ready => {
       town.cut_hush_short()
@@ -267,7 +267,7 @@ test "calls, bookings, friendships and credit agree with a plain model" (
 test "a hush that's cut short among calls agrees with the plain model" (
   seed: u64,
   prompts: List<Regular>,
-  pause: Ticks,
+  pause: Steps,
   swaps: List<Swap>,
 ) {
   var town = Town(seed), model = Model(town)

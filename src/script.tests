@@ -56,7 +56,7 @@ fn hinters_in(passages: [Passage]) -> List<Person> {
 // Checks each call for this many steps, as it's heard live, and by someone who plugs in late.
 fn expect_true_hints(edit town: Town, edit have_helped: Set<Person>, steps: Int) {
   for _ in 0..steps {
-    for event in town.tick() {
+    for event in town.step() {
       if event is :friendship(pair) { have_helped.add(pair.helper) }
       :call(scene) = event else continue
       :talking(_, remark) = scene.stage else continue

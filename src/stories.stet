@@ -235,7 +235,7 @@ pub fn about(help: Help) -> Story {
       wanted: "a great lamp that turns by itself",
       talent: "builds gears, and wants a bigger job",
     }
-    :hush => Story {
+    :peace => Story {
       plea: "I've a sailor's parrot in the waiting room, and it won't stop swearing.",
       retort: "I gave it detention, Vera. Now the infants know all the words.",
       aside: "And lower your voice. I once silenced a brass band with one eyebrow.",

@@ -1,4 +1,4 @@
-// The town: its people, and the calls that they make. Time passes here only when `tick` is called.
+// The town: its people, and the calls that they make. Time passes here only when `step` is called.
 must not panic
 
 part town/numbers, town/calls, town/clock, town/booked_calls
@@ -31,7 +31,7 @@ pub type Town {
   homes: Homes,
   rng: random.Rng,
   yet_to_call: List<Person>,  // who hasn't finished a call tonight, in order
-  ticks_to_next_call: Size = 0,
+  steps_to_next_call: Size = 0,
   tickets: Map<Person, Ticket> = Map(),                    // of each person's latest call
   jotted_numbers: Map<(Person, Person), Jotting> = Map(),  // what one friend has down for another
   credits: Credits = Credits(),
@@ -67,20 +67,20 @@ pub type Town {
   // and after it, nothing is in a booked call's way.
   claim if @hour is :after_midnight { leave_friends_free(@exchange.calls, @bookings, @homes) }
 
-  // Nobody moves house, only a swap changes the wiring, and only a tick moves a call on or
+  // Nobody moves house, only a swap changes the wiring, and only a step moves a call on or
   // changes who is friends.
   claim every method { @homes == old @homes }
   claim every method except [swap] { @exchange.wiring == old @exchange.wiring }
-  claim every pub method except [tick] {
+  claim every pub method except [step] {
     (old @exchange.calls).is_prefix_of(@exchange.calls) and @friendships == old @friendships
   }
 
   // No command makes or changes a booking or adds a complaint, and only one moves the clock.
-  claim every pub method except [tick] {
+  claim every pub method except [step] {
     @bookings == old @bookings and @complaints == old @complaints
   }
 
-  claim every pub method except [tick, cut_hush_short] { @hour == old @hour }
+  claim every pub method except [step, cut_hush_short] { @hour == old @hour }
 
 // The same seed gives the same town.
 pub fn Town.new(seed: u64) -> Town {

@@ -1,14 +1,14 @@
 // ## Helpers, which the tests in town/ use too
 
-fn Town.tick_until(edit self, is_awaited: fn(Event) -> Bool) {
-  while not @tick().any(is_awaited) {}
+fn Town.step_until(edit self, is_awaited: fn(Event) -> Bool) {
+  while not @step().any(is_awaited) {}
 }
 
 // Returns each call that's dialed from now until the morning.
 fn Town.calls_until_morning(edit self) -> List<Scene> {
   var dialed = List<Scene>()
   loop {
-    for event in @tick() {
+    for event in @step() {
       if event is :morning(_) { return dialed }
       if event is :call(scene) and scene.stage is :lifted { dialed.push(scene) }
     }
@@ -19,7 +19,7 @@ fn Town.calls_until_morning(edit self) -> List<Scene> {
 fn Town.finish_call(edit self, caller: Person) -> Scene {
   _ = @start_call(caller)
   loop {
-    for event in @tick() {
+    for event in @step() {
       if event is :call(scene) and scene.caller == caller and scene.stage.is_last() { return scene }
     }
   }

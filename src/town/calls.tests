@@ -12,7 +12,7 @@ test "left alone, everyone rings their usual wrong number once a night" (seed: u
 
 test "a call that a listener prompts is that person's call for the night" (seed: u64) {
   var town = Town(seed)
-  _ = town.tick()
+  _ = town.step()
   caller = town.yet_to_call.last() else panic("the night has only begun")
   _ = town.plug_in(:person(caller))
   calls = town.calls_until_morning()

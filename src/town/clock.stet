@@ -1,7 +1,7 @@
 // The passing of a night: the evening, the hush, midnight and dawn.
 part of town
 
-const ticks_between_calls = 5
+const steps_between_calls = 5
 pub const hush_steps = 20
 
 // Only a night with bookings gets past the evening, which is when ordinary calls begin.
@@ -9,7 +9,7 @@ pub type Hour = evening | hush(steps_left: Countdown) | after_midnight
 pub type Countdown = Int where 1 <= it <= hush_steps
 
 // Takes one step: the calls move on, and then the night does. Returns what has happened, in order.
-pub fn Town.tick(edit self) -> List<Event> {
+pub fn Town.step(edit self) -> List<Event> {
   claim shows_every_call_moving_on(old self, self, result)
   claim makes_just_the_due_friendships(old self, self, result)
   claim counts_down_to_one_midnight(old self, self, result)
@@ -61,8 +61,8 @@ fn Town.pass_evening(edit self) -> List<Event> {
   claim only_begins_calls(old self, self, result) and books_only_at_dawn(old self, self, result)
   claim every event in result { event is not :midnight(_) }
 
-  if @ticks_to_next_call > 0 {
-    @ticks_to_next_call -= 1
+  if @steps_to_next_call > 0 {
+    @steps_to_next_call -= 1
     return []
   }
 
@@ -79,7 +79,7 @@ fn Town.start_next_call(edit self) -> List<Event> {
   claim only_begins_calls(old self, self, result) and every event in result { event is :call(_) }
 
   caller = @yet_to_call.first_where(person => @call_with(:person(person)) is none) else return []
-  @ticks_to_next_call = ticks_between_calls - 1
+  @steps_to_next_call = steps_between_calls - 1
   [:call(@start_call(caller))]
 }
 

@@ -17,7 +17,7 @@ test "morning or the hush comes soon after everyone has finished a call, and nev
       for person in prompts[step % prompts.size] { _ = town.plug_in(:person(person)) }
     }
 
-    for event in town.tick() {
+    for event in town.step() {
       if event is :call(scene) and scene.stage.is_last() { finished.add(scene.caller) }
       if event is :hush {
         expect finished.size == 24 and hushed_at is none
@@ -44,20 +44,20 @@ test "morning or the hush comes soon after everyone has finished a call, and nev
 fn town_before_hush(last: Person) -> Town {
   var town = Town(1)
   introduce(edit town, :bram, :odile)
-  town.tick_until(event => event is :morning(_))
+  town.step_until(event => event is :morning(_))
   town.yet_to_call.sort_by(person => person == last)
-  town.tick_until(event => event is :call(scene) and scene.caller == last)
-  for _ in 0..5 { _ = town.tick() }
+  town.step_until(event => event is :call(scene) and scene.caller == last)
+  for _ in 0..5 { _ = town.step() }
   town
 }
 
 test "calls that are under way at a full hush finish before midnight" {
   var town = town_before_hush(last: :nell)
   for person in Person.all { _ = town.plug_in(:person(person)) }
-  expect town.tick().has(:hush) and town.exchange.calls.size == 22
+  expect town.step().has(:hush) and town.exchange.calls.size == 22
 
-  town.tick_until(event => event is :midnight(_))
-  for _ in 0..3 { _ = town.tick() }
+  town.step_until(event => event is :midnight(_))
+  for _ in 0..3 { _ = town.step() }
   expect town.call_with(:person(:odile))?.caller == :bram and town.complaints == 0
 }
 
@@ -69,7 +69,7 @@ fn town_hushed_during_call(caller: Person, answerer: Person) -> Town {
   connect(edit town, town.usual_number(caller), answerer)
   expect town.plug_in(:person(caller))?.answerer == :person(answerer)
   connect(edit town, town.bookings[0].number(), :odile)
-  expect town.tick().has(:hush)
+  expect town.step().has(:hush)
   town
 }
 
@@ -86,16 +86,16 @@ test "an early midnight waits just as long as a call is in the booked call's way
   town.cut_hush_short()
   expect town.hour == :hush(steps)
 
-  for _ in 0..steps + 3 { _ = town.tick() }
+  for _ in 0..steps + 3 { _ = town.step() }
   expect town.call_with(:person(:odile))?.caller == :bram and town.complaints == 0
 }
 
 test "a booked caller who has answered a call finishes it before an early midnight" {
   var town = town_hushed_during_call(:ida, :bram)
-  for _ in 0..2 { _ = town.tick() }
+  for _ in 0..2 { _ = town.step() }
   town.cut_hush_short()
   expect town.hour == :hush(3)
-  town.tick_until(event => event is :midnight(_))
+  town.step_until(event => event is :midnight(_))
   expect town.friendships.helper_of(:ida) == :bram
 }
 
@@ -103,10 +103,10 @@ test "a call carries on through an early midnight, and the morning waits for it"
   var town = town_hushed_during_call(:nell, :rosa)
   connect(edit town, town.bookings[0].number(), :rosa)
   town.cut_hush_short()
-  town.tick_until(event => event is :call(scene) and scene.stage is :busy(_))
+  town.step_until(event => event is :call(scene) and scene.stage is :busy(_))
   expect town.hour is :after_midnight and town.complaints == 1
 
-  events = town.tick()
+  events = town.step()
   expect events.has(:friendship(Friendship { needer: :nell, helper: :rosa }))
   expect events.has(:morning(2))
 }
@@ -114,7 +114,7 @@ test "a call carries on through an early midnight, and the morning waits for it"
 test "once a call in the way has got the busy tone, the hush can be cut shorter still" {
   var town = town_hushed_during_call(:bram, :bram)
   town.cut_hush_short()
-  for _ in 0..2 { _ = town.tick() }
+  for _ in 0..2 { _ = town.step() }
   expect town.hour == :hush(3)
   town.cut_hush_short()
   expect town.hour == :hush(1)
@@ -132,7 +132,7 @@ type Lead = Int where 1 <= it <= 3
 
 fn Town.steps_to_hush(self) -> Int {
   var town = self, steps = 1
-  while not town.tick().has(:hush) { steps += 1 }
+  while not town.step().has(:hush) { steps += 1 }
   steps
 }
 
@@ -141,7 +141,7 @@ fn town_hushed_during(seed: u64, calls: [LateCall]) -> Town {
   var town = Town(seed)
   introduce(edit town, :bram, :odile)
   introduce(edit town, :felix, :greta)
-  town.tick_until(event => event is :morning(_))
+  town.step_until(event => event is :morning(_))
   for steps_left in reverse 1..=town.steps_to_hush() {
     for LateCall { caller, answerer, steps_early } in calls {
       if steps_early != steps_left { continue }
@@ -149,10 +149,10 @@ fn town_hushed_during(seed: u64, calls: [LateCall]) -> Town {
       _ = town.plug_in(:person(caller))
     }
 
-    _ = town.tick()
+    _ = town.step()
   }
 
-  while town.hour is :evening { _ = town.tick() }
+  while town.hour is :evening { _ = town.step() }
   town
 }
 
@@ -161,7 +161,7 @@ fn Town.rest_of_calls(self) -> Map<Person, List<Scene>> {
   var town = self
   var rest = Map.of(@exchange.calls, call => (@scene_of(call).caller, List<Scene>()))
   for _ in 0..6 {
-    for event in town.tick() {
+    for event in town.step() {
       :call(scene) = event else continue
       edit scenes = rest.get(scene.caller) else continue
       if not scenes.any(earlier => earlier.stage.is_last()) { scenes.push(scene) }
@@ -187,6 +187,6 @@ test "an ordinary call ends as it would have if nobody had typed ready" (
     }
 
     expect hasty.rest_of_calls() == patient.rest_of_calls()
-    _ = town.tick()
+    _ = town.step()
   }
 }

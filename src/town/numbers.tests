@@ -30,7 +30,7 @@ test "a swap during a chat isn't noticed until the next call goes astray" {
   introduce(edit town, :bram, :odile)
   _ = town.plug_in(:person(:bram))
   town.swap(Swap { at: :main, one: 2, other: 3 }, "Ann")
-  while town.call_with(:person(:bram)) is not none { _ = town.tick() }
+  while town.call_with(:person(:bram)) is not none { _ = town.step() }
   expect "{town.finish_call(:bram).number}" == "231"
 }
 
@@ -45,9 +45,9 @@ test "a friend whose call strays to a busy line finds the new number too" {
 test "a booked number stays as it was when its caller learns a newer one" {
   var town = Town(1)
   introduce(edit town, :bram, :odile)
-  town.tick_until(event => event is :morning(_))
+  town.step_until(event => event is :morning(_))
   town.swap(Swap { at: :main, one: 2, other: 3 }, "Ann")
-  town.tick_until(event => event is :midnight(_))
+  town.step_until(event => event is :midnight(_))
   expect "{town.jotted_numbers[(:bram, :odile)].number}" == "331"
   expect town.exchange.calls.map(call => "{call.number}") == ["231"]
 }
@@ -61,7 +61,7 @@ test "the credit goes to whoever last moved the number before it was dialed" {
   town.swap(Swap { at: :street(2, 3), one: 2, other: 3 }, "Cy")
   _ = town.plug_in(:person(:bram))
   town.swap(Swap { at: :main, one: 1, other: 2 }, "Di")
-  for _ in 0..6 { _ = town.tick() }
+  for _ in 0..6 { _ = town.step() }
   expect town.credit_for(Friendship { needer: :bram, helper: :odile }) == "Bob"
 }
 
@@ -122,10 +122,10 @@ test "a booked number that has lost its credit goes by the credit that it had at
   introduce(edit town, :bram, :odile)
   town.swap(Swap { at: :street(2, 3), one: 1, other: 2 }, "Ann")
   town.swap(Swap { at: :main, one: 1, other: 2 }, "Bob")
-  town.tick_until(event => event is :hush)
+  town.step_until(event => event is :hush)
   town.swap(Swap { at: :main, one: 1, other: 2 }, "Cy")
   expect town.credits.by_number.is_empty() and town.friendships.helper_of(:ida) is none
 
-  town.tick_until(event => event is :morning(_))
+  town.step_until(event => event is :morning(_))
   expect town.credit_for(Friendship { needer: :ida, helper: :bram }) == "Bob"
 }
