@@ -3,9 +3,11 @@ must not panic
 
 import ./wiring { Branch, Line, Number, Swap, Wiring }
 
+// A call takes a step for each digit.
 pub const steps_to_dial = 3
 
-// A conversation is four remarks long, with one at each step.
+// A conversation is four remarks long. The first comes with the last digit, and each of the others
+// takes a step.
 pub const last_remark = 3
 pub type Remark = Int where 0 <= it <= last_remark
 
@@ -22,14 +24,15 @@ pub fn Stage.is_last(self) -> Bool {
   self is :busy(_) or (self is :talking(_, remark) and remark == last_remark)
 }
 
-// A call that's still being dialed will end sooner if it gets the busy tone.
+// The digits and the remarks that are still to come. A call that's still being dialed will end
+// sooner if it gets the busy tone.
 pub fn Stage.steps_to_go(self) -> Int {
   claim result == steps_left(self)
 
   match self {
     :lifted => steps_to_dial + last_remark
-    :in_district(_) => 2 + last_remark
-    :in_street(_, _) => 1 + last_remark
+    :in_district(_) => steps_to_dial - 1 + last_remark
+    :in_street(_, _) => steps_to_dial - 2 + last_remark
     :talking(_, remark) => last_remark - remark
     :busy(_) => 0
   }
@@ -46,6 +49,10 @@ pub spec fn follows(next: Stage, stage: Stage) -> Bool {
   }
 }
 
+// Three digits, and three remarks after the hello. This and the two functions below are for claims
+// alone. They spell out their own figures, so that a slip in the constants above can't change both.
+pub const longest_call = 6
+
 // The most steps that a call can still take.
 pub spec fn steps_left(stage: Stage) -> Int {
   match stage {
@@ -56,6 +63,9 @@ pub spec fn steps_left(stage: Stage) -> Int {
     :busy(_) => 0
   }
 }
+
+// The steps until a call's last digit rings the line, which is all but its last three remarks.
+pub spec fn steps_to_ring(stage: Stage) -> Int { steps_left(stage) - 3 }
 
 // A call has its own copy of the wiring, so a swap between two of its digits can't affect it.
 pub type Call {
@@ -207,7 +217,7 @@ pub spec fn has_clear_way(call: Call, calls: [Call]) -> Bool {
   every other in calls {
     if other.caller == line
         or (other.caller != call.caller and other.wiring.route(other.number) == line) {
-      steps_left(other.stage) < steps_left(call.stage) - 3
+      steps_left(other.stage) < steps_to_ring(call.stage)
     }
   }
 }
@@ -227,8 +237,8 @@ pub fn six_steps_are_enough(busy: Exchange) -> Bool {
   claim result
 
   var exchange = busy
-  for steps in 0..6 {
-    invariant every call in exchange.calls { steps_left(call.stage) <= 6 - steps }
+  for steps in 0..longest_call {
+    invariant every call in exchange.calls { steps_left(call.stage) <= longest_call - steps }
 
     _ = exchange.step()
   }

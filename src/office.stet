@@ -5,6 +5,7 @@ import ./announcements
 import ./board
 import ./cast { Subscriber }
 import ./commands { Command }
+import ./exchange
 import ./friendships { Friendship }
 import ./guide
 import ./newspaper { Edition, Report }
@@ -29,8 +30,9 @@ pub type Office {
   // A finished town has no hush, so starting over can't end one.
   claim if @town.is_happy() { @town.hour is not :hush(_) }
 
-  // In the hush, only the clock and a ready change how far off midnight is. `run` says which
-  // command that is.
+  // In the hush, only a step of the clock and the `ready` command change how far off midnight is.
+  // `run` is left out because it carries out every command, and it makes this claim of all the
+  // others itself.
   claim every method except [step, run, ready] {
     if old @town.hour is :hush(_) { @town.hour == old @town.hour }
   }
@@ -65,9 +67,9 @@ pub fn Office.run(edit self, edit tx: Tx, name: Name, command: Command) {
     identical(self, Office { ..old self, operators: @operators })
   }
 
-  // In the hush, a ready never puts midnight off.
+  // In the hush, a ready never puts midnight off, or leaves it more than a whole call away.
   claim if command is :ready and old @town.hour is :hush(before) {
-    @town.hour is :hush(after) and after <= min(before, 6)
+    @town.hour is :hush(after) and after <= min(before, exchange.longest_call)
   }
 
   // No other command changes how far off it is.

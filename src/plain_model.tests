@@ -124,6 +124,7 @@ fn Model.will_be_free(self, person: Person, after_steps: Int) -> Bool {
   })
 }
 
+// A booked call rings at the third step after midnight, so the friend can talk for two more.
 fn Model.ready(edit self) {
   steps = @steps_since_hush else return
   var wait = 1

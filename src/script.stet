@@ -29,10 +29,12 @@ pub fn so_far(scene: Scene) -> List<Passage> {
     :in_district(line.district),
     :in_street(line.district, line.street),
   ]
+  dialing_stages = stages.size
   for remark in 0..=exchange.last_remark { stages.push(:talking(line, remark)) }
 
+  // The busy tone comes straight after the dialing, in place of a conversation.
   earlier = if scene.stage is :busy(_) {
-    3
+    dialing_stages
   } else {
     stages.find(scene.stage) else panic("a call keeps to its route")
   }

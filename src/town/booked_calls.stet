@@ -106,8 +106,8 @@ spec fn Town.is_clear_after(self, steps: Int) -> Bool {
   every call in @exchange.calls { clears_in_time(call, steps, @bookings, @homes) }
 }
 
-// The call is over after this many steps if it's to or from a booked caller, and two steps later if
-// it's to or from a booked friend.
+// With midnight this many steps away, the call is over in time. A booked caller's line is needed at
+// midnight, but a booked friend's only has to be free before the booked call's last digit rings it.
 spec fn clears_in_time(call: Call, steps: Int, booked: [Booking], homes: Homes) -> Bool {
   left = exchange.steps_left(call.stage)
   from = homes.subscriber_on(call.caller)
@@ -115,7 +115,7 @@ spec fn clears_in_time(call: Call, steps: Int, booked: [Booking], homes: Homes) 
   every booking in booked {
     (if from == :person(booking.caller) or to == :person(booking.caller) { left <= steps })
       and (if from == :person(booking.friend) or to == :person(booking.friend) {
-        left <= steps + 2
+        left < steps + exchange.steps_to_ring(:lifted)
       })
   }
 }
@@ -124,7 +124,7 @@ spec fn clears_in_time(call: Call, steps: Int, booked: [Booking], homes: Homes) 
 spec fn leave_friends_free(calls: [Call], booked: [Booking], homes: Homes) -> Bool {
   every call in calls {
     to = homes.subscriber_on(call.wiring.route(call.number))
-    if exchange.steps_left(call.stage) > 3
+    if exchange.steps_to_ring(call.stage) > 0
         and any booking in booked { to == :person(booking.friend) } {
       exchange.has_clear_way(call, calls)
     }

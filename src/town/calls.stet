@@ -15,7 +15,7 @@ pub data Scene {
   stage: Stage,
   line: Line,                 // where the call is going
   answerer: Subscriber,       // who lives there
-  has_answerer_helped: Bool,  // anyone, before this call
+  has_answerer_helped: Bool,  // whether the answerer's talent has already mended a trouble
   friendship: Friendship?,    // what comes of it, if they talk
   credit_when_dialed: Text?,  // the operator to credit for that friendship
 }

@@ -105,14 +105,18 @@ fn everyone_shuffled(edit rng: random.Rng) -> List<Person> {
 
 pub fn Town.people_yet_to_call(self) -> Int { @yet_to_call.size }
 
+// ## Cutting the hush short
+
 // Brings midnight to the first step at which ordinary and booked calls can't spoil each other.
 pub fn Town.cut_hush_short(edit self) {
   // Only the count changes, and outside the hush, nothing does.
   claim identical(self, Town { ..old self, hour: @hour })
   claim if old @hour is not :hush(_) { identical(self, old self) }
 
-  // Midnight is never put off, and is at most six steps away.
-  claim if old @hour is :hush(before) { @hour is :hush(after) and after <= min(before, 6) }
+  // Midnight is never put off, and is no further away than the longest call takes.
+  claim if old @hour is :hush(before) {
+    @hour is :hush(after) and after <= min(before, exchange.longest_call)
+  }
 
   // No earlier step would do,
   claim if @hour is :hush(after) {
