@@ -1,4 +1,5 @@
 // The town: its people, and the calls that they make. Time passes here only when `step` is called.
+// This file has its state and the rules that the state always keeps, and each part has one subject.
 must not panic
 
 part town/numbers, town/calls, town/clock, town/booked_calls
@@ -32,15 +33,15 @@ pub type Town {
   rng: random.Rng,
   yet_to_call: List<Person>,  // who hasn't finished a call tonight, in order
   steps_to_next_call: Size = 0,
-  tickets: Map<Person, Ticket> = Map(),                    // of each person's latest call
-  jotted_numbers: Map<(Person, Person), Jotting> = Map(),  // what one friend has down for another
+  tickets: Map<Person, Ticket> = Map(),              // of each person's latest call
+  jottings: Map<(Person, Person), Jotting> = Map(),  // what one friend has down for another
   credits: Credits = Credits(),
 }
   claim every call in @exchange.calls { has_ticket(call, @homes, @tickets, @friendships) }
   // Friends have a number for each other, and somebody has the credit.
   claim every pair in @friendships.all {
-    @jotted_numbers.has((pair.needer, pair.helper))
-      and @jotted_numbers.has((pair.helper, pair.needer))
+    @jottings.has((pair.needer, pair.helper))
+      and @jottings.has((pair.helper, pair.needer))
       and @credits.by_friendship.has(pair)
   }
 
@@ -48,9 +49,8 @@ pub type Town {
   claim @credits.accounts_for(@exchange.wiring)
 
   // So a number that was taken down without credit is the one that the friend began with.
-  claim (every (_, friend), jotting in @jotted_numbers {
-    is_accounted_for(jotting, friend, @homes)
-  }) and every booking in @bookings { is_accounted_for(booking.jotting, booking.friend, @homes) }
+  claim (every (_, friend), jotting in @jottings { is_accounted_for(jotting, friend, @homes) })
+    and every booking in @bookings { is_accounted_for(booking.jotting, booking.friend, @homes) }
 
   // A booking is for a call to the caller's helper, and nobody is in two.
   claim every booking in @bookings { @friendships.all.has(bookings.pair_of(booking)) }

@@ -112,7 +112,7 @@ fn Town.start_call(edit self, caller: Person) -> Scene {
       @dial(caller, number, ticket)
     }
     :chat(friend) => {
-      jotting = @jotted_numbers.get((caller, friend)) else panic("friends trade numbers")
+      jotting = @jottings.get((caller, friend)) else panic("friends trade numbers")
       @dial(caller, jotting.number, @ticket_to_chat(friend, jotting))
     }
   }

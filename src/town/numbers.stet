@@ -19,9 +19,10 @@ pub fn Town.number_of(self, person: Person) -> Number {
 fn Town.jot_down(self, friend: Person) -> Jotting { @credits.jot_down(@number_of(friend)) }
 
 fn Town.learn_number(edit self, person: Person, friend: Person) {
-  @jotted_numbers[(person, friend)] = @jot_down(friend)
+  @jottings[(person, friend)] = @jot_down(friend)
 }
 
+// The jotting has a credit, or else its number is the one that the friend began with.
 spec fn is_accounted_for(jotting: Jotting, friend: Person, homes: Homes) -> Bool {
   jotting.credit_when_jotted is not none
     or homes.subscriber_on(Wiring.straight().route(jotting.number)) == :person(friend)
@@ -37,7 +38,7 @@ pub fn Town.swap(edit self, swap: Swap, operator: Str) {
 
   // A call, a friendship and a number that's been taken down all keep their credit.
   claim @tickets == old @tickets and @credits.by_friendship == old @credits.by_friendship
-  claim @jotted_numbers == old @jotted_numbers
+  claim @jottings == old @jottings
 
   before = copy @exchange.wiring
   @exchange.swap(swap)
@@ -71,7 +72,7 @@ pub fn undoing_changes_nothing(
     undoer,
   )
   town.reached_by(number) == before.reached_by(number)
-    and town.credits.for_number(number) == before.credits.for_number(number)
+    and town.credits.by_number.get(number) == before.credits.by_number.get(number)
 }
 
 // The operator whose swap sent the call that made this friendship.

@@ -48,7 +48,7 @@ test "a booked number stays as it was when its caller learns a newer one" {
   town.step_until(event => event is :morning(_))
   town.swap(Swap { at: :main, one: 2, other: 3 }, "Ann")
   town.step_until(event => event is :midnight(_))
-  expect "{town.jotted_numbers[(:bram, :odile)].number}" == "331"
+  expect "{town.jottings[(:bram, :odile)].number}" == "331"
   expect town.exchange.calls.map(call => "{call.number}") == ["231"]
 }
 
