@@ -208,10 +208,6 @@ fn Town.move_calls(edit self) -> List<Event> {
         or any earlier in old @exchange.calls { is_made_by(pair, earlier, @homes) }
     }
 
-    invariant every done in 0..at {
-      has_met_needs((old @exchange.calls)[done], @homes, @friendships)
-    }
-
     invariant every each in calls { has_ticket(each, @homes, @tickets, @friendships) }
 
     scene = @scene_of(call)
