@@ -138,6 +138,17 @@ test "the help fits a terminal, and explains booked calls" {
   })
 }
 
+test "the example in README.md works" {
+  with_server(() => {
+    sign_in("ann")
+    expect type_in("ann", "paper").contains("Odile the lighthouse keeper is up all night")
+    expect hear_out("ann", "listen bram\n").contains("ringing the weather line")
+    expect type_in("ann", "notes").contains("Odile   232")
+    _ = type_in("ann", "swap 231 232")
+    expect hear_out("ann", "listen bram\n").contains("Odile the lighthouse keeper are friends!")
+  })
+}
+
 test "the example in the help works" {
   with_server(() => {
     sign_in("ann")
